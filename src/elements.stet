@@ -1,0 +1,86 @@
+// What each HTML element means for the prose around it. Names are in lowercase.
+
+// What lies between two words, from the closest tie to the loosest.
+pub type Gap =
+  | space    // only spaces or a hyphen
+  | pause    // a comma, a number or a picture
+  | shift    // a quote, a bracket, italics or a sentence's end, where writers often change language
+  | passage  // a new paragraph, heading or cell
+
+pub fn Gap.or_looser(self, other: Gap) -> Gap {
+  if Int(other) > Int(self) { other } else { self }
+}
+
+// A fence is something that a new tag must never enclose.
+pub table Role | splits_words: Bool | gap: Gap | is_fence: Bool {
+  plain        | false              | :space   | false
+  emphasis     | false              | :shift   | false
+  aside        | true               | :shift   | false
+  object       | true               | :pause   | true
+  block        | true               | :passage | true
+}
+
+// An element that isn't known counts as a block, since a span may not be allowed around it.
+pub table role(name: Str) -> Role {
+  "span" or "abbr" or "bdi" or "bdo" or "data" or "time" or "wbr" => :plain
+  "font" or "big" or "small" or "ins" or "s" or "strike" => :plain
+  "a" or "b" or "cite" or "dfn" or "em" or "i" or "mark" => :emphasis
+  "strong" or "u"                            => :emphasis
+  "br" or "del" or "q" or "sub" or "sup"     => :aside
+  "code" or "kbd" or "samp" or "tt" or "var" => :object
+  "audio" or "img" or "input" or "math" or "svg" => :object
+  else                                       => :block
+}
+
+// Whether a browser reads the element's contents as text, so that a tag there would show as typed.
+pub table holds_raw_text(name: Str) -> Bool {
+  "script" or "style" or "textarea" or "title" or "xmp" => true
+  "iframe" or "noembed" or "noframes" or "plaintext" => true
+  else => false
+}
+
+// Whether the element's contents are left alone, since they aren't prose or can't hold a span.
+pub table is_verbatim(name: Str) -> Bool {
+  "code" or "kbd" or "samp" or "tt" or "var" => true
+  "datalist" or "math" or "option" or "select" or "svg" => true
+  else                                       => holds_raw_text(name)
+}
+
+// Whether HTML lets a writer leave out the element's end tag.
+pub table has_optional_end(name: Str) -> Bool {
+  "html" or "head" or "body" or "p" or "li" or "dt" or "dd" => true
+  "rp" or "rt" or "optgroup" or "option" => true
+  "caption" or "colgroup" or "thead" or "tbody" or "tfoot" => true
+  "tr" or "td" or "th"                   => true
+  else                                   => false
+}
+
+// Whether the start tag `next` ends an `open` element whose end tag was left out.
+pub fn is_ended_by(open: Str, next: Str) -> Bool {
+  match open {
+    "p" => ends_paragraph(next)
+    "head" => next is "head" | "body"
+    "dt" | "dd" => next is "dt" | "dd"
+    "rp" | "rt" => next is "rp" | "rt"
+    "option" => next is "option" | "optgroup"
+    "td" | "th" => next is "td" | "th" | "tr" or is_table_section(next)
+    "tr" => next == "tr" or is_table_section(next)
+    "caption" | "colgroup" => next is "td" | "th" | "tr" or is_table_section(next)
+    "thead" | "tbody" | "tfoot" => is_table_section(next)
+    else => has_optional_end(open) and next == open
+  }
+}
+
+fn is_table_section(name: Str) -> Bool {
+  name is "caption" | "colgroup" | "thead" | "tbody" | "tfoot"
+}
+
+table ends_paragraph(name: Str) -> Bool {
+  "address" or "article" or "aside" or "blockquote" or "center" or "details" => true
+  "dialog" or "div" or "dl" or "dt" or "dd" or "fieldset" or "figcaption" => true
+  "figure" or "footer" or "form" or "header" or "hgroup" or "hr" or "li" => true
+  "h1" or "h2" or "h3" or "h4" or "h5" or "h6" or "main" or "menu" or "nav" => true
+  "ol" or "p" or "pre" or "search" or "section" or "summary" or "table" => true
+  "ul" or "xmp" => true
+  else          => false
+}

@@ -1,0 +1,21 @@
+// The two languages, and how a language tag names them.
+
+pub table Language | code: Str | title: Str {
+  maori            | "mi"      | "Māori"
+  english          | "en"      | "English"
+}
+
+// Returns the language that a tag such as "en-NZ" names, or none if it's neither of ours.
+pub fn Language.of_tag(tag: Str) -> Language? {
+  (primary, _) = tag.trim().cut('-')
+  match primary.lower_ascii()[..] {
+    "mi" | "mri" | "mao" => :maori
+    "en" | "eng" => :english
+    else => none
+  }
+}
+
+expect Language.of_tag("mi") == :maori
+expect Language.of_tag("EN-nz") == :english
+expect Language.of_tag("min") is none
+expect Language.of_tag("") is none

@@ -1,0 +1,198 @@
+// Reads HTML into its prose and the tags between, keeping every position in the source.
+//
+// Tags that cross, or are never closed, are refused. Browsers repair those in ways that move words
+// from one element to another, so we couldn't tell which words a language tag covers.
+import html
+import html/scan
+import ./elements { Role }
+import ./language { Language }
+
+// What the existing tags say about some text.
+pub type Scope =
+  | untagged
+  | tagged(Language?)  // none is a third language
+
+// Text with no markup in it. `parent` tells its innermost element from every other.
+pub data Stretch { start: Size, end: Size, parent: Int, scope: Scope }
+
+// Comments, and text that isn't prose, have no piece.
+pub type Piece = text(Stretch) | tag(Role) | fence
+
+pub data Document {
+  pieces: List<Piece> = [],
+  page_tag: Text? = none,  // the page's default language as it's written, such as "en-NZ"
+}
+
+pub type Fault =
+  | cut_off
+  | never_closed(Text)
+  | never_opened(Text)
+  | crossed(closing: Text, open: Text)
+
+pub data Malformed { at: Size, fault: Fault }
+
+pub fn Fault.message(self) -> Text {
+  match self {
+    :cut_off => "the text ends inside this tag"
+    :never_closed(name) => "<{name}> is never closed"
+    :never_opened(name) => "</{name}> closes nothing"
+    :crossed(closing, open) => "</{closing}> comes while <{open}> is still open"
+  }
+}
+
+// An open element. The document itself is one too, with no name.
+type Element {
+  name: Text = "",
+  start: Int = -1,
+  scope: Scope = :untagged,
+  is_verbatim: Bool = false,
+  is_xml: Bool = false,  // whether `/>` and CDATA work inside it, as in <svg>
+}
+
+type Reader {
+  source: Str,
+  at: Size = 0,
+  open: List<Element> = [Element {}],
+  document: Document = Document {},
+}
+
+pub fn read(source: Str) -> Document {
+  var reader = Reader { source }
+  while reader.at < source.size {
+    match scan.markup_at(source, reader.at) {
+      :text => reader.read_text()
+      :start_tag => reader.read_start_tag()
+      :end_tag => reader.read_end_tag()
+      :empty_end_tag => reader.at += "</>".size
+      :comment => reader.read_comment()
+    }
+  }
+
+  if reader.open[1..].last_where(element => not elements.has_optional_end(element.name))
+      is some(unclosed) {
+    fail Malformed { at: unclosed.start, fault: :never_closed(unclosed.name) }
+  }
+
+  reader.document
+}
+
+fn Reader.innermost(self) -> read Element { @open[@open.size - 1] }
+
+fn Reader.read_text(edit self) {
+  end = scan.text_end(@source, @at)
+  parent = @innermost()
+  if not parent.is_verbatim {
+    stretch = Stretch { start: @at, end, parent: parent.start, scope: parent.scope }
+    @document.pieces.push(:text(stretch))
+  }
+
+  @at = end
+}
+
+fn Reader.read_comment(edit self) {
+  if @innermost().is_xml and @source[@at..].starts_with("<![CDATA[") {
+    @skip_past("]]>")
+    @document.pieces.push(:tag(:object))
+  } else {
+    @at = scan.comment(@source, @at).end
+  }
+}
+
+fn Reader.skip_past(edit self, closer: Str) {
+  offset = @source[@at..].find_bytes(closer) else fail Malformed { at: @at, fault: :cut_off }
+  @at += offset + closer.size
+}
+
+// Reads the start or end tag at the current position, and moves past it.
+fn Reader.read_tag(edit self, opener: Str) -> html.Tag {
+  var attributes = List<scan.Attribute>()
+  name_start = @at + opener.size
+  tag = scan.tag(@source, name_start, edit attributes)
+    else fail Malformed { at: @at, fault: :cut_off }
+  @at = tag.end
+  html.Tag {
+    name: scan.normalize_name(@source[name_start..tag.name_end]),
+    attributes: attributes.map(
+      each => (
+        scan.normalize_name(@source[each.name_start..each.name_end]),
+        html.unescape_attribute(@source[each.value_start..each.value_end]),
+      )
+    ),
+    is_self_closing: tag.is_self_closing,
+  }
+}
+
+fn Reader.read_start_tag(edit self) {
+  start = @at
+  tag = @read_tag("<")
+  if @find_implied_end(name => elements.is_ended_by(name, tag.name)) is some(depth) {
+    @open.truncate(depth)
+  }
+
+  @document.pieces.push(:tag(elements.role(tag.name)))
+
+  // A span around a tooltip would give it a language, and nobody has read its words.
+  if ["lang", "xml:lang", "title", "aria-label"].any(name => tag.get(name) is not none) {
+    @document.pieces.push(:fence)
+  }
+
+  is_xml = @innermost().is_xml or tag.name is "svg" | "math"
+  if html.is_void(tag.name) or (tag.is_self_closing and is_xml) { return }
+
+  is_verbatim = @innermost().is_verbatim or elements.is_verbatim(tag.name)
+  scope = @scope_inside(tag)
+  @open.push(Element { name: tag.name, start, scope, is_verbatim, is_xml })
+  if elements.holds_raw_text(tag.name) { @at = scan.raw_text_end(@source, @at, tag.name) }
+}
+
+// Returns the scope that a start tag opens, and notes the page's default language.
+fn Reader.scope_inside(edit self, tag: html.Tag) -> Scope {
+  written = (tag.get("xml:lang") else tag.get("lang")) else return @innermost().scope
+  language = Language.of_tag(written)
+  is_page = tag.name is "html" | "body" and @innermost().name is "" | "html"
+  if is_page and language is not none {
+    @document.page_tag = written.trim()
+    return :untagged
+  }
+
+  :tagged(language)
+}
+
+// Returns the depth of the outermost element that `ends` picks, among the innermost ones that need
+// no end tag.
+fn Reader.find_implied_end(self, ends: fn(Str) -> Bool) -> Int? {
+  var found: Int? = none
+  for depth, element in reverse @open {
+    if not elements.has_optional_end(element.name) { break }
+    if ends(element.name) { found = depth }
+  }
+
+  found
+}
+
+fn Reader.read_end_tag(edit self) {
+  start = @at
+  name = @read_tag("</").name
+  role = elements.role(name)
+  @document.pieces.push(:tag(role))
+
+  // Only the end of a block can stand for end tags that were left out inside it.
+  depth = @open.find_last_where(
+    element => element.name == name or role != :block or not elements.has_optional_end(element.name)
+  ) else panic("the document itself is always open")
+  blocker = @open[depth].name
+  if blocker == name {
+    @open.truncate(depth)
+  } else if is_harmless_stray(name, blocker) {
+    @document.pieces.push(:fence)
+  } else if @open.any(element => element.name == name) {
+    fail Malformed { at: start, fault: :crossed(name, blocker) }
+  } else {
+    fail Malformed { at: start, fault: :never_opened(name) }
+  }
+}
+
+// Whether an end tag that matches nothing can be passed over, as in `<p><ul>…</ul></p>` or `</br>`.
+fn is_harmless_stray(name: Str, inside: Str) -> Bool {
+  html.is_void(name) or (elements.has_optional_end(name) and elements.role(inside) == :block)
+}

@@ -1,0 +1,60 @@
+// Shows each stretch of prose, with the language of its existing tag.
+fn outline(source: Str) -> Text {
+  read(source).pieces
+    .filter_map(piece => {
+      :text(stretch) = piece else return none
+      text = source[stretch.start..stretch.end]
+      match stretch.scope {
+        :untagged => "{text}"
+        :tagged(language) => "{language?.code else "other"}:{text}"
+      }
+    })
+    .join("|")
+}
+
+test "a language tag covers all that's inside it, until another does" {
+  expect outline(`a<p lang=mi>b<b>c</b><i LANG='en-NZ'>d</i></p>e`) == "a|mi:b|mi:c|en:d|e"
+  expect outline(`<i xml:lang="mi">a</i><i lang="fr">b</i><i lang="">c</i>`)
+    == "mi:a|other:b|other:c"
+  expect outline(`<i lang="&#109;i">a</i><i data-lang="mi">b</i>`) == "mi:a|b"
+}
+
+test "English or Māori on the page is only a default" {
+  expect outline(`<html lang="en-NZ"><body>a`) == "a"
+  expect read(`<html lang="en-NZ"><body>a`).page_tag == "en-NZ"
+  expect read(`<html lang="en"><head><body lang="mi">a`).page_tag == "mi"
+  expect outline(`<html lang="fr"><body>a`) == "other:a"
+  expect outline(`<article lang="en">a</article>`) == "en:a"
+  expect outline(`<div lang="mi"><body lang="en">a</body></div>`) == "en:a"
+}
+
+test "a language ends where an end tag was left out" {
+  expect outline(`<p lang=mi>a<p>b`) == "mi:a|b"
+  expect outline(`<div><p lang=mi>a</div>b`) == "mi:a|b"
+  expect outline(`<ul><li lang=mi><p>a<ul><li>b</ul><li>c</ul>`) == "mi:a|mi:b|c"
+  expect outline(`<dl><dt lang=mi>a<dd>b</dl>`) == "mi:a|b"
+  expect outline(`<table><tr lang=mi><td><p>a<td>b<tr><td>c</table>`) == "mi:a|mi:b|c"
+  expect outline(`<img lang=mi>a`) == "a"
+}
+
+test "what isn't prose is left out" {
+  expect outline(`<!DOCTYPE html><title>a <b></title><!-- <i> b -->c`) == "c"
+  expect outline(`<script>if (a<b) "</p>"</script><code>a<b>b</b></code>c`) == "c"
+  expect outline(`<svg><title/><path/><text><![CDATA[ > <b> ]]></text></svg>a`) == "a"
+  expect outline(`<select><option>a<option>b</select><a title="x > y">c</a>`) == "c"
+  expect outline("1 < 2 <ā") == "1 < 2 <ā"
+}
+
+test "harmless stray end tags are passed over" {
+  expect outline(`<p lang=mi>a<ul><li>b</ul></p>c</br>d</body>`) == "mi:a|b|c|d"
+}
+
+test "tags that cross or don't match are refused" {
+  expect read("<b>a<i>b</b></i>") fails Malformed { at: 8, fault: :crossed("b", "i") }
+  expect read("<p><b>a</p>") fails Malformed { at: 7, fault: :crossed("p", "b") }
+  expect read("<b><p>a</b>") fails Malformed { at: 7, fault: :crossed("b", "p") }
+  expect read("a</span>") fails Malformed { at: 1, fault: :never_opened("span") }
+  expect read("<p>a<i lang=mi>b") fails Malformed { at: 4, fault: :never_closed("i") }
+  expect read("<span/>a") fails Malformed { at: 0, fault: :never_closed("span") }
+  expect read(`a<a href="b>c`) fails Malformed { at: 1, fault: :cut_off }
+}
