@@ -1,0 +1,225 @@
+// Splits a document's prose into words, and remembers where each one is in the source.
+import html
+import unicode
+import ./elements { Gap }
+import ./markup { Document, Scope, Stretch }
+
+// `start..end` is in the prose's text, and `gap` is what parts the word from the one before.
+pub data Word { start: Size, end: Size, gap: Gap, scope: Scope }
+
+// The part of a word that lies in one stretch of the source: `<b>whaka</b>papa` has two. Fragments
+// are in the same `zone` if there's no fence between them.
+pub data Fragment { start: Size, end: Size, word: Size, parent: Int, zone: Int }
+
+pub data Prose {
+  text: Text = "",  // as a reader sees it: no tags or references, and single spaces
+  words: List<Word> = [],
+  fragments: List<Fragment> = [],
+}
+
+pub fn Prose.written(self, word: Word) -> Str { @text[word.start..word.end] }
+
+// Returns the form in which words are compared. It ignores case, digits, soft hyphens and how a
+// macron was typed, but not the macron itself: "māte" isn't "mate".
+pub fn spelling(written: Str) -> Text {
+  if written.bytes.all(byte => byte.is_letter()) { return written.lower_ascii() }
+
+  var kept = ""
+  for char in unicode.nfd(unicode.lower(written)).chars {
+    match kind_of(char) {
+      :letter | :accent => kept.push_char(char)
+      :apostrophe => kept.push('\'')
+      else => {}
+    }
+  }
+
+  kept
+}
+
+type Kind =
+  | letter
+  | digit
+  | accent  // a combining mark, such as a macron that's typed after its vowel
+  | apostrophe
+  | invisible  // such as a soft hyphen
+  | blank
+  | foreign  // a letter of another script, which is neither Māori nor English
+  | punctuation(Gap)
+
+fn kind_of(char: Char) -> Kind {
+  match char {
+    'a'..='z' | 'A'..='Z' => :letter
+    '0'..='9' => :digit
+    ' ' | '\t' | '\n' | '\r' => :blank
+    '\'' | '’' => :apostrophe
+    '-' | '‐' | '‑' => :punctuation(:space)
+    ',' => :punctuation(:pause)
+    '\u{200b}' => :blank  // A space of no width still parts words.
+    else => match unicode.category(char) {
+      :nonspacing_mark | :spacing_mark | :enclosing_mark => :accent
+      :format => :invisible
+      :space_separator | :line_separator | :paragraph_separator | :control => :blank
+      _ if not unicode.is_letter(char) => :punctuation(:shift)
+      else => if unicode.script(char) is :latin | :common { :letter } else { :foreign }
+    }
+  }
+}
+
+// One character or reference, which no tag may split.
+data Unit { char: Char, size: Size }
+
+const reference_name =
+  ascii_set_where(c => c is 'a'..='z' | 'A'..='Z' | '0'..='9' | '_' | '-' | '.')
+
+fn first_unit(text: Str) -> Unit {
+  (char, size) = text.bytes.decode_char(0) else panic("the text isn't empty")
+  if char != '&' { return Unit { char, size } }
+
+  // XML can declare names of its own, so an unknown `&name;` is kept whole too.
+  name_end = text.skip(1, reference_name)
+  if name_end > 1 and text.get(name_end) == ';' and html.entity(text[1..name_end]) is none {
+    return Unit { char: '\u{fffd}', size: name_end + 1 }
+  }
+
+  (decoded, used) = html.parse_reference(text[1..], false) else return Unit { char, size }
+  Unit {
+    char: decoded.chars.first() else panic("a reference stands for something"),
+    size: used + 1,
+  }
+}
+
+// How far the splitter had got at the last blank.
+type Checkpoint { text_size: Size = 0, word_count: Size = 0 }
+
+type Splitter {
+  prose: Prose = Prose {},
+  gap: Gap = :passage,  // the loosest since the last word
+  zone: Int = 0,
+  line_breaks: Int = 0,  // since the last thing that wasn't blank
+  has_open_word: Bool = false,
+  has_apostrophe: Bool = false,  // one that's part of the open word only if a letter follows
+  last_blank: Checkpoint = Checkpoint {},
+}
+
+pub fn split(source: Str, document: Document) -> Prose {
+  var splitter = Splitter {}
+  for piece in document.pieces {
+    match piece {
+      :text(stretch) => splitter.add_stretch(source, stretch)
+      :fence => splitter.zone += 1
+      :tag(role) => {
+        if role.splits_words { splitter.add_blank() }
+        if role.is_fence { splitter.zone += 1 }
+        splitter.loosen(role.gap)
+        splitter.line_breaks = 0
+      }
+    }
+  }
+
+  splitter.add_blank()
+  splitter.prose
+}
+
+fn Splitter.add_stretch(edit self, source: Str, stretch: Stretch) {
+  // In `<i lang="mi">iwi</i>s`, the editor has said where the Māori ends.
+  if @prose.words.last() is some(word) and word.scope != stretch.scope { @end_word() }
+
+  var at = stretch.start
+  while at < stretch.end {
+    unit = first_unit(source[at..stretch.end])
+    kind = kind_of(unit.char)
+    match kind {
+      :letter | :digit => @add_to_word(unit, at, stretch)
+      :accent if @has_open_word => @add_to_word(unit, at, stretch)
+      :accent => @prose.text.push_char(unit.char)
+      :invisible => {}
+      :blank => @add_blank()
+      :apostrophe if @has_open_word and not @has_apostrophe => {
+        @has_apostrophe = true
+        @prose.text.push_char(unit.char)
+      }
+      :apostrophe => @add_punctuation(unit.char, :shift)
+      :punctuation(gap) => @add_punctuation(unit.char, gap)
+      :foreign => {
+        @add_punctuation(unit.char, :shift)
+        @zone += 1
+      }
+    }
+
+    // An empty line parts the paragraphs of plain text.
+    if kind != :blank { @line_breaks = 0 } else if unit.char == '\n' { @line_breaks += 1 }
+    if @line_breaks == 2 {
+      @loosen(:passage)
+      @zone += 1
+    }
+
+    at += unit.size
+  }
+}
+
+fn Splitter.add_to_word(edit self, unit: Unit, at: Size, stretch: Stretch) {
+  start = @prose.text.size
+  @prose.text.push_char(unit.char)
+  if not @has_open_word {
+    @prose.words.push(Word { start, end: start, gap: @gap, scope: stretch.scope })
+  }
+
+  word = @prose.words.size - 1
+  @prose.words[word].end = @prose.text.size
+  end = at + unit.size
+  if edit @prose.fragments.last() is some(last)
+      and last.word == word
+      and last.start >= stretch.start {
+    last.end = end
+  } else {
+    @prose.fragments.push(Fragment { start: at, end, word, parent: stretch.parent, zone: @zone })
+  }
+
+  @has_open_word = true
+  @has_apostrophe = false
+  @gap = :space
+}
+
+fn Splitter.add_punctuation(edit self, char: Char, gap: Gap) {
+  @end_word()
+  @prose.text.push_char(char)
+  @loosen(gap)
+}
+
+fn Splitter.add_blank(edit self) {
+  @end_word()
+  if is_address(@prose.text[@last_blank.text_size..]) { @drop_words(@last_blank.word_count) }
+
+  if @prose.text.size > @last_blank.text_size { @prose.text.push(' ') }
+  @last_blank = Checkpoint { text_size: @prose.text.size, word_count: @prose.words.size }
+}
+
+fn Splitter.loosen(edit self, gap: Gap) { @gap = @gap.or_looser(gap) }
+
+fn Splitter.end_word(edit self) {
+  if not @has_open_word { return }
+
+  if @has_apostrophe { @loosen(:shift) }
+  @has_open_word = false
+  @has_apostrophe = false
+  last = @prose.words.size - 1
+  if not @prose.written(@prose.words[last]).chars.any(char => kind_of(char) == :letter) {
+    @drop_words(last)
+  }
+}
+
+// Takes back the words from `first` on, which turned out to be a number or an address.
+fn Splitter.drop_words(edit self, first: Size) {
+  for word in @prose.words[first..] { @gap = @gap.or_looser(word.gap) }
+  @loosen(:pause)
+  @prose.words.truncate(first)
+  while @prose.fragments.last() is some(last) and last.word >= first { _ = @prose.fragments.pop() }
+}
+
+// Whether some text with no blank in it holds a web or e-mail address.
+fn is_address(text: Str) -> Bool {
+  (user, host) = text.cut('@')
+  text.contains("://")
+    or text.contains("www.")
+    or (not user.is_empty() and host is some(name) and name.contains("."))
+}

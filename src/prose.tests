@@ -1,0 +1,55 @@
+fn prose_of(source: Str) -> Prose { split(source, markup.read(source)) }
+
+fn words_of(source: Str) -> Text {
+  prose = prose_of(source)
+  prose.words.map(word => "{prose.written(word)}").join("|")
+}
+
+fn fragments_of(source: Str) -> Text {
+  prose_of(source).fragments.map(fragment => source[fragment.start..fragment.end]).join("|")
+}
+
+fn gaps_of(source: Str) -> List<Gap> { prose_of(source).words.map(word => word.gap) }
+
+test "words end at spaces and punctuation" {
+  expect words_of("Kia ora, e hoa!") == "Kia|ora|e|hoa"
+  expect words_of("Māori-language 'iwi' don’t boys' 19th") == "Māori|language|iwi|don’t|boys|19th"
+  expect words_of("a&nbsp;b<br>c<sup>1</sup><p>d<p>e") == "a|b|c|d|e"
+  expect words_of("") == ""
+}
+
+test "numbers, addresses and other scripts aren't words" {
+  expect words_of("i te 1840 (https://a.nz/he) me@b.nz www.c.nz λόγος 中文 tau") == "i|te|tau"
+}
+
+test "a macron stays in its word however it's typed" {
+  source = "whānau wha\u{304}nau wh&#257;nau WH&Amacr;&shy;NAU"
+  expect fragments_of(source) == source.replace(" ", "|")
+  prose = prose_of(source)
+  expect prose.words.all(word => spelling(prose.written(word)) == spelling("whānau"))
+  expect spelling("māte") != spelling("mate")
+  expect spelling("Don’t") == "don't"
+}
+
+test "a reference is never split" {
+  expect fragments_of("a&amp;b&own-name;c&#x2014;d R&D") == "a|b|c|d|R|D"
+}
+
+test "a word goes on through inline tags, but not past the end of its language" {
+  expect words_of("<b>whaka</b>pa<!-- -->pa") == "whakapapa"
+  expect fragments_of("<b>whaka</b>pa<!-- -->pa") == "whaka|pa|pa"
+  expect words_of("<i lang=mi>iwi</i>s") == "iwi|s"
+}
+
+test "each word knows the loosest gap before it" {
+  expect gaps_of("a b-c, d. e <i>f</i> g")
+    == [:passage, :space, :space, :pause, :shift, :shift, :shift]
+  expect gaps_of("a<p>1 b 2 c</p>d\ne\r\n \r\nf")
+    == [:passage, :passage, :pause, :passage, :space, :passage]
+  expect gaps_of("<b>M</b>āori words") == [:passage, :space]
+}
+
+test "fences part zones" {
+  zones = prose_of("a <b>b</b> <img> c <i lang=mi>d</i> λ e\n\nf").fragments.map(each => each.zone)
+  expect zones == [0, 0, 1, 2, 3, 4]
+}
