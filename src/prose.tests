@@ -1,4 +1,4 @@
-fn prose_of(source: Str) -> Prose { split(source, markup.read(source)) }
+import ./helpers { prose_of }
 
 fn words_of(source: Str) -> Text {
   prose = prose_of(source)

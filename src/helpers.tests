@@ -1,0 +1,17 @@
+import ./markup
+import ./model { Lessons, Model }
+import ./prose { Prose }
+
+pub const maori_sample: Str = embed "../samples/maori.txt"
+pub const english_sample: Str = embed "../samples/english.txt"
+
+pub fn prose_of(source: Str) -> Prose { prose.split(source, markup.read(source)) }
+
+pub fn model_of(maori: Str, english: Str) -> Model {
+  var lessons = Lessons()
+  lessons.learn(prose_of(maori), :maori)
+  lessons.learn(prose_of(english), :english)
+  Model(lessons)
+}
+
+pub fn demo_model() -> Model { model_of(maori_sample, english_sample) }
