@@ -18,6 +18,17 @@ pub type Familiarity =
 
 pub data Evidence { lean: Lean, familiarity: Familiarity }
 
+// An existing tag outweighs any neighbors. A third language favors neither of ours.
+pub fn Evidence.of_tag(language: Language?) -> Evidence {
+  lean = match language {
+    some(:maori) => certain
+    some(:english) => -certain
+    none => 0
+  }
+
+  Evidence { lean, familiarity: :ordinary }
+}
+
 type Vocabulary { total: Int = 0, counts: Map<Text, Int> = Map(), patterns: Patterns = Patterns() }
 
 fn Vocabulary.learn(edit self, spelling: Str) {

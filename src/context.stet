@@ -1,0 +1,94 @@
+// Settles each word's language from its own evidence and its neighbors'.
+//
+// A labeling costs the lean of each word that it overrules, plus the tie between any two neighbors
+// that it gives different languages. We choose the cheapest. A word's margin is how much more the
+// best labeling would cost with that word's language changed, and a small margin is a doubt.
+import ./elements { Gap }
+import ./language { Language }
+import ./model { Evidence, Model }
+import ./prose { Prose }
+
+// The cost of changing language between two words, in the units of a lean.
+type Tie = Int where 0 <= it <= known_pair_tie
+
+const known_pair_tie = 550
+
+// Two spaces outweigh `model.max_shared_lean`, so a shared spelling never stands alone in a phrase.
+table tie_across(gap: Gap) -> Tie {
+  :space   => 300
+  :pause   => 200
+  :shift   => 80
+  :passage => 0
+}
+
+// A smaller margin than this, which is odds of about twelve to one, is a doubt.
+const sure_margin = 250
+
+// What's known of a word before its neighbors are heard. `tie` joins it to the word before.
+type Clue { evidence: Evidence, tie: Tie }
+
+pub data Verdict { language: Language, is_doubtful: Bool }
+
+// Returns a verdict for each word. A word that already has a tag is there to sway its neighbors.
+pub fn label(article: Prose, model: Model) -> List<Verdict> {
+  var clues = List<Clue>(), weighed = Map<Text, Evidence>(), previous = ""
+  for word in article.words {
+    spelling = prose.spelling(article.written(word))
+    evidence = match word.scope {
+      :untagged => weighed.get_or_insert_by(spelling, () => model.weigh(spelling))
+      :tagged(language) => Evidence.of_tag(language)
+    }
+
+    is_known_pair = word.gap == :space and model.knows_pair(previous, spelling)
+    clues.push(Clue {
+      evidence,
+      tie: if is_known_pair { known_pair_tie } else { tie_across(word.gap) },
+    })
+
+    previous = spelling
+  }
+
+  settle(clues)
+}
+
+fn settle(clues: [Clue]) -> List<Verdict> {
+  before = pulls_from_before(clues)
+  after = pulls_from_after(clues)
+  List.filled_by(clues.size, at => judge(clues[at].evidence, before[at] + after[at]))
+}
+
+// `pull` is how far the word's neighbors lean toward Māori.
+fn judge(evidence: Evidence, pull: Int) -> Verdict {
+  margin = evidence.lean + pull
+  language: Language = if margin > 0 { :maori } else { :english }
+  has_support = if language == :maori { pull > 0 } else { pull < 0 }
+  is_doubtful = margin.abs() < sure_margin or match evidence.familiarity {
+    :ordinary => false
+    :shared => not has_support
+    :strange => true
+  }
+
+  Verdict { language, is_doubtful }
+}
+
+// A word passes its lean on to its neighbor, but no more than it costs to change language there.
+fn pass_on(lean: Int, tie: Tie) -> Int { lean.clamp(-tie, tie) }
+
+// Returns how far all the words before each one pull it toward Māori.
+fn pulls_from_before(clues: [Clue]) -> List<Int> {
+  var pulls = List.filled(clues.size, 0)
+  for at in 1..clues.size {
+    pulls[at] = pass_on(pulls[at - 1] + clues[at - 1].evidence.lean, clues[at].tie)
+  }
+
+  pulls
+}
+
+fn pulls_from_after(clues: [Clue]) -> List<Int> {
+  var pulls = List.filled(clues.size, 0)
+  for at in reverse 1..clues.size {
+    pulls[at - 1] = pass_on(pulls[at] + clues[at].evidence.lean, clues[at].tie)
+  }
+
+  pulls
+}
