@@ -1,0 +1,57 @@
+// Turns an article into the same article with language tags.
+import ./context { Verdict }
+import ./language { Language }
+import ./markup { Document }
+import ./model { Model }
+import ./prose { Prose }
+import ./spans
+import ./splice { Insertion }
+
+// Fails if the article's own tags don't nest.
+pub fn mark(source: Str, model: Model) -> Text {
+  output = splice.insert_all(source, new_tags(source, model))
+  output.into_text() else panic("a tag goes between two characters")
+}
+
+fn new_tags(source: Str, model: Model) -> List<Insertion> {
+  document = markup.read(source)
+  article = prose.split(source, document)
+  verdicts = context.label(article, model)
+  var insertions = List<Insertion>()
+  for span in spans.plan(article.fragments, verdicts_to_tag(article, verdicts)) {
+    start = article.fragments[span.first].start
+    end = article.fragments[span.last].end
+    insertions.push(Insertion { at: start, tag: start_tag(document, span.verdict).into_bytes() })
+    insertions.push(Insertion { at: end, tag: "</span>".bytes })
+  }
+
+  insertions
+}
+
+// Returns the verdict for each fragment that has no language yet.
+fn verdicts_to_tag(article: Prose, verdicts: [Verdict]) -> List<Verdict?> {
+  article.fragments.map(fragment => {
+    if article.words[fragment.word].scope == :untagged {
+      some(verdicts[fragment.word])
+    } else {
+      none
+    }
+  })
+}
+
+fn start_tag(document: Document, verdict: Verdict) -> Text {
+  `<span lang="` + code_for(document, verdict.language) + `">`
+}
+
+const code_characters = ascii_set_where(c => c is 'a'..='z' | 'A'..='Z' | '0'..='9' | '-')
+
+// A plain "en" on a page in "en-NZ" would change the accent that it's read in.
+fn code_for(document: Document, language: Language) -> Text {
+  if document.page_tag is some(tag)
+      and Language.of_tag(tag) == language
+      and tag.bytes.all(byte => code_characters.has(byte)) {
+    return tag
+  }
+
+  language.code
+}

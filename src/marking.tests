@@ -1,0 +1,49 @@
+import ./helpers { demo_model }
+
+// Shows each new span in brackets, as in "[mi te reo]".
+fn marked(source: Str) -> Text {
+  mark(source, demo_model())
+    .replace(`<span lang="mi">`, "[mi ")
+    .replace(`<span lang="en">`, "[en ")
+    .replace("</span>", "]")
+}
+
+test "each run is wrapped" {
+  expect mark("<p>The word whānau means family.</p>", demo_model())
+    == `<p><span lang="en">The word</span> <span lang="mi">whānau</span> `
+      + `<span lang="en">means family</span>.</p>`
+  expect marked("Take the boat. He aha te take?") == "[en Take the boat]. [mi He aha te take]?"
+  expect marked("") == ""
+}
+
+test "a run holds whole inline elements, and is split where it would cross one" {
+  expect marked("Ko <b>te</b> reo<br>te mauri") == "[mi Ko <b>te</b> reo<br>te mauri]"
+  expect marked("Ko te <b>whānau means</b> the family")
+    == "[mi Ko te] <b>[mi whānau] [en means]</b> [en the family]"
+  expect marked("<b>whaka</b>papa") == "<b>[mi whaka]</b>[mi papa]"
+  expect marked("<li>te whānau<li>te hapū") == "<li>[mi te whānau]<li>[mi te hapū]"
+}
+
+test "a run never holds a picture, code, a tooltip or another script" {
+  expect marked(`te whānau <img alt="family"> te hapū <code>x</code> te iwi λ te waka`)
+    == `[mi te whānau] <img alt="family"> [mi te hapū] <code>x</code> [mi te iwi] λ [mi te waka]`
+  expect marked(`te <a title="family">whānau</a> nui`)
+    == `[mi te] <a title="family">[mi whānau]</a> [mi nui]`
+}
+
+test "existing tags are kept, even where the samples disagree" {
+  expect marked(`the <i lang="en">whānau</i> and <i lang="mi">family</i> are here`)
+    == `[en the] <i lang="en">whānau</i> [en and] <i lang="mi">family</i> [en are here]`
+  expect marked(`<p lang="fr">te whānau<p>te whānau`) == `<p lang="fr">te whānau<p>[mi te whānau]`
+}
+
+test "the page's own code is used for its language, unless it isn't one" {
+  expect marked(`<html lang="en-NZ">the whānau`)
+    == `<html lang="en-NZ"><span lang="en-NZ">the] [mi whānau]`
+  expect marked(`<html lang='en-"><b'>the`) == `<html lang='en-"><b'>[en the]`
+}
+
+test "macrons, references, line ends and a byte order mark stay as they were typed" {
+  expect marked("\u{feff}ngā\r\nwha\u{304}nau &amp; hap&umacr;\r\n")
+    == "\u{feff}[mi ngā\r\nwha\u{304}nau &amp; hap&umacr;]\r\n"
+}
