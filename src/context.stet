@@ -35,7 +35,7 @@ pub fn label(article: Prose, model: Model) -> List<Verdict> {
   for word in article.words {
     spelling = prose.spelling(article.written(word))
     evidence = match word.scope {
-      :untagged => weighed.get_or_insert_by(spelling, () => model.weigh(spelling))
+      :untagged | :doubtful(_) => weighed.get_or_insert_by(spelling, () => model.weigh(spelling))
       :tagged(language) => Evidence.of_tag(language)
     }
 

@@ -8,6 +8,7 @@ import ./markup { Malformed }
 import ./model { Lessons, Model }
 import ./position { Position }
 import ./prose
+import ./review
 
 // Adds language tags to an HTML article that mixes Māori and English.
 data Options {
@@ -15,6 +16,7 @@ data Options {
   maori: Samples,            // approved Māori writing to learn from
   english: Samples,          // approved English writing to learn from
   out: cli.File?,            // where to save the tagged article, which may be ARTICLE itself
+  review: cli.File?,         // where to list the doubtful runs, or else standard error
 }
 
 type Samples = List<cli.File> where it.size > 0, "is needed at least once"
@@ -23,7 +25,8 @@ Options is cli.Cli {
   article as "ARTICLE",
   maori as "-m --maori FILE",
   english as "-e --english FILE",
-  out as "-o --out FILE"
+  out as "-o --out FILE",
+  review as "-r --review FILE"
 }
 
 table Trouble | exit_code: u8 {
@@ -68,16 +71,30 @@ fn train(options: Options) -> Model {
 }
 
 fn refuse_overwrites(options: Options) {
-  out = options.out else return
   for sample in options.maori + options.english {
-    if is_same_file(out.path(), sample.path()) {
-      fail Failure { trouble: :bad_files, message: "{out.text()} is one of the samples" }
-    }
+    refuse_same(options.out, sample, "one of the samples")
+    refuse_same(options.review, sample, "one of the samples")
   }
+
+  if options.article?.file() is some(article) {
+    refuse_same(options.review, article, "the article")
+  }
+
+  if options.out is some(out) { refuse_same(options.review, out, "also the output") }
 }
 
-fn is_same_file(first: Path, second: Path) -> Bool {
-  io.is_same_file(first, second) catch e { fail Failure { trouble: :bad_files, message: "{e}" } }
+fn refuse_same(target: cli.File?, other: cli.File, description: Str) {
+  file = target else return
+
+  // `is_within` also compares names that don't exist yet.
+  is_same = (io.is_same_file(file.path(), other.path())
+      or io.is_within(file.path(), other.path())) catch e {
+    fail Failure { trouble: :bad_files, message: "{e}" }
+  }
+
+  if is_same {
+    fail Failure { trouble: :bad_files, message: "{file.text()} is {description}" }
+  }
 }
 
 fn write(path: Path?, text: Str) {
@@ -91,8 +108,13 @@ fn run(options: Options) {
   model = train(options)
   name = options.article?.text() else "-"
   source = read_text(options.article?.path(), name)
-  output = marking.mark(source, model) catch e { fail locate(e, name, source) }
-  write(options.out?.path(), output)
+  marked = marking.mark(source, model) catch e { fail locate(e, name, source) }
+  listing = review.listing(options.out?.text() else name, marked.doubts)
+
+  // The article is saved last, so that it's unchanged if anything else fails.
+  if options.review is some(file) { write(file.path(), listing) }
+  write(options.out?.path(), marked.text)
+  if options.review is none and not listing.is_empty() { io.print_error(listing.trim_end()) }
 }
 
 fn main() -> u8 {

@@ -28,6 +28,35 @@ test "an article comes from a file or standard input, and goes to either" with s
   })
 }
 
+test "a doubt is listed on every run, until a speaker settles it" with scenarios {
+  with_tool(() => {
+    guessed = `<dt><span lang="mi" data-review="">take</span></dt>`
+    write_file("in", "<dt>take</dt>")
+    expect run_command("-m mi -e en in")
+      == CommandResult { stdout: guessed, stderr: "in:1: Māori? [take]\n" }
+    for _ in 0..2 {
+      expect run_command("-m mi -e en in -o in --review list") == CommandResult {}
+      expect read_file("in") == guessed
+      expect read_file("list") == "in:1: Māori? [take]\n"
+    }
+
+    settled = `<dt><span lang="en">take</span></dt>`
+    write_file("in", settled)
+    expect run_command("-m mi -e en in -r list") == CommandResult { stdout: settled }
+    expect read_file("list") == ""
+  })
+}
+
+test "the list never replaces the article, and the article waits for the list" with scenarios {
+  with_tool(() => {
+    expect run_command("-m mi -e en in -r in") == refusal(2, "in is the article")
+    expect run_command("-m mi -e en in -o new -r ./new") == refusal(2, "./new is also the output")
+    expect run_command("-m mi -e en in -o in -r x/list")
+      == refusal(3, `"x/list": no such file or folder`)
+    expect read_file("in") == article
+  })
+}
+
 test "every sample is learned from" with scenarios {
   with_tool(() => {
     write_file("more", "zzz zzz")
@@ -64,6 +93,7 @@ test "a wrong command line or a missing file is reported" with scenarios {
 test "a sample is never overwritten" with scenarios {
   with_tool(() => {
     expect run_command("-m mi -e en in -o ./en") == refusal(2, "./en is one of the samples")
+    expect run_command("-m mi -e en in -r en") == refusal(2, "en is one of the samples")
     expect read_file("en") == english_sample
   })
 }

@@ -4,13 +4,19 @@ import ./language { Language }
 import ./markup { Document }
 import ./model { Model }
 import ./prose { Prose }
+import ./review { Doubt }
 import ./spans
 import ./splice { Insertion }
 
+pub data Marked { text: Text, doubts: List<Doubt> }
+
 // Fails if the article's own tags don't nest.
-pub fn mark(source: Str, model: Model) -> Text {
+pub fn mark(source: Str, model: Model) -> Marked {
   output = splice.insert_all(source, new_tags(source, model))
-  output.into_text() else panic("a tag goes between two characters")
+  text = output.into_text() else panic("a tag goes between two characters")
+  document = markup.read(text) catch _ { panic("new tags nest with the old ones") }
+  doubts = review.find_doubts(text, prose.split(text, document))
+  Marked { text, doubts }
 }
 
 fn new_tags(source: Str, model: Model) -> List<Insertion> {
@@ -40,7 +46,9 @@ fn verdicts_to_tag(article: Prose, verdicts: [Verdict]) -> List<Verdict?> {
 }
 
 fn start_tag(document: Document, verdict: Verdict) -> Text {
-  `<span lang="` + code_for(document, verdict.language) + `">`
+  var tag = "<span lang=\"{code_for(document, verdict.language)}\""
+  if verdict.is_doubtful { tag.add(" {markup.review_attribute}=\"\"") }
+  tag + ">"
 }
 
 const code_characters = ascii_set_where(c => c is 'a'..='z' | 'A'..='Z' | '0'..='9' | '-')

@@ -2,18 +2,26 @@ import ./helpers { demo_model }
 
 // Shows each new span in brackets, as in "[mi te reo]".
 fn marked(source: Str) -> Text {
-  mark(source, demo_model())
+  mark(source, demo_model()).text
+    .replace(`<span lang="mi" data-review="">`, "[mi? ")
+    .replace(`<span lang="en" data-review="">`, "[en? ")
     .replace(`<span lang="mi">`, "[mi ")
     .replace(`<span lang="en">`, "[en ")
     .replace("</span>", "]")
 }
 
 test "each run is wrapped" {
-  expect mark("<p>The word whānau means family.</p>", demo_model())
+  expect mark("<p>The word whānau means family.</p>", demo_model()).text
     == `<p><span lang="en">The word</span> <span lang="mi">whānau</span> `
       + `<span lang="en">means family</span>.</p>`
   expect marked("Take the boat. He aha te take?") == "[en Take the boat]. [mi He aha te take]?"
   expect marked("") == ""
+}
+
+test "doubtful words get a span of their own, and are listed" {
+  expect marked("the façade of it") == "[en the] [en? façade] [en of it]"
+  expect mark("the façade of it", demo_model()).doubts
+    == [Doubt { line: 1, guess: :english, excerpt: "the [façade] of it" }]
 }
 
 test "a run holds whole inline elements, and is split where it would cross one" {

@@ -10,7 +10,11 @@ import ./language { Language }
 // What the existing tags say about some text.
 pub type Scope =
   | untagged
-  | tagged(Language?)  // none is a third language
+  | tagged(Language?)    // none is a third language
+  | doubtful(Language?)  // a guess that no speaker has settled yet
+
+// Beside a language, this attribute says that it's only a guess.
+pub const review_attribute = "data-review"
 
 // Text with no markup in it. `parent` tells its innermost element from every other.
 pub data Stretch { start: Size, end: Size, parent: Int, scope: Scope }
@@ -155,7 +159,7 @@ fn Reader.scope_inside(edit self, tag: html.Tag) -> Scope {
     return :untagged
   }
 
-  :tagged(language)
+  if tag.get(review_attribute) is none { :tagged(language) } else { :doubtful(language) }
 }
 
 // Returns the depth of the outermost element that `ends` picks, among the innermost ones that need

@@ -5,6 +5,7 @@ fn outline(source: Str) -> Text {
       :text(stretch) = piece else return none
       text = source[stretch.start..stretch.end]
       match stretch.scope {
+        :doubtful(language) => "{language?.code else "other"}?{text}"
         :untagged => "{text}"
         :tagged(language) => "{language?.code else "other"}:{text}"
       }
@@ -17,6 +18,10 @@ test "a language tag covers all that's inside it, until another does" {
   expect outline(`<i xml:lang="mi">a</i><i lang="fr">b</i><i lang="">c</i>`)
     == "mi:a|other:b|other:c"
   expect outline(`<i lang="&#109;i">a</i><i data-lang="mi">b</i>`) == "mi:a|b"
+}
+
+test "a language that's marked for review is only a guess" {
+  expect outline(`<i lang="mi" data-review>a<b lang="mi">b</b></i>`) == "mi?a|mi:b"
 }
 
 test "English or Māori on the page is only a default" {

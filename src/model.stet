@@ -87,6 +87,7 @@ pub fn Lessons.learn(edit self, sample: Prose, sample_language: Language) {
 fn language_in_sample(word: Word, spelling: Str, sample_language: Language) -> Language? {
   match word.scope {
     :tagged(language) => language
+    :doubtful(_) => none
     // English writers borrow words such as "Māori" and "hapū", which mustn't pass for English.
     :untagged if sample_language == :english and spelling.contains("\u{304}") => none
     :untagged => sample_language

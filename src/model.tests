@@ -35,6 +35,11 @@ test "a sample's own tags and macrons keep borrowed words out of its language" {
   expect model.knows_pair("iwi", "kai") and not model.knows_pair("the", "iwi")
 }
 
+test "a guess in a sample teaches nothing" {
+  model = model_of(`te <i lang="mi" data-review>take</i>`, "to take")
+  expect model.weigh("take").familiarity == :ordinary
+}
+
 test "a pair is two words with only a space between" {
   model = model_of("te take. he", "to take")
   expect model.knows_pair("te", "take") and model.knows_pair("to", "take")

@@ -1,0 +1,24 @@
+import ./helpers { prose_of }
+
+fn listed(source: Str) -> Text { listing("a.html", find_doubts(source, prose_of(source))) }
+
+test "a doubt is shown with its line, its guess and a few neighbors" {
+  expect listed(`a b c d e f` + "\n" + `“<i lang="mi" data-review>take</i>”, g h i j k l`)
+    == "a.html:2: Māori? … b c d e f “[take]”, g h i j k …\n"
+}
+
+test "neighbors come from the same passage" {
+  expect listed(`<p>a<p>b <i lang="en" data-review="">take</i><p>c`)
+    == "a.html:1: English? b [take]\n"
+}
+
+test "a run is listed once, until its language or its passage changes" {
+  expect listed(`<p lang=mi data-review><b>ta</b>ke me <i lang=en data-review>a</i>`)
+    == "a.html:1: Māori? [take me] a\na.html:1: English? take me [a]\n"
+  expect listed(`<div lang=mi data-review><p>he<p>me</div>`)
+    == "a.html:1: Māori? [he]\na.html:1: Māori? [me]\n"
+}
+
+test "a settled run isn't listed" {
+  expect listed(`<i lang="mi">take</i> <i data-review>take</i>`) == ""
+}
