@@ -46,7 +46,9 @@ fn verdicts_to_tag(article: Prose, verdicts: [Verdict]) -> List<Verdict?> {
 }
 
 fn start_tag(document: Document, verdict: Verdict) -> Text {
-  var tag = "<span lang=\"{code_for(document, verdict.language)}\""
+  code = code_for(document, verdict.language)
+  var tag = "<span lang=\"{code}\""
+  if document.is_xhtml { tag.add(" xml:lang=\"{code}\"") }
   if verdict.is_doubtful { tag.add(" {markup.review_attribute}=\"\"") }
   tag + ">"
 }

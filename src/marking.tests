@@ -51,6 +51,11 @@ test "the page's own code is used for its language, unless it isn't one" {
   expect marked(`<html lang='en-"><b'>the`) == `<html lang='en-"><b'>[en the]`
 }
 
+test "XHTML gets both of its language attributes" {
+  expect marked(`<?xml version="1.0"?><html>whānau</html>`)
+    == `<?xml version="1.0"?><html><span lang="mi" xml:lang="mi">whānau]</html>`
+}
+
 test "macrons, references, line ends and a byte order mark stay as they were typed" {
   expect marked("\u{feff}ngā\r\nwha\u{304}nau &amp; hap&umacr;\r\n")
     == "\u{feff}[mi ngā\r\nwha\u{304}nau &amp; hap&umacr;]\r\n"

@@ -1,4 +1,4 @@
-// Reads HTML into its prose and the tags between, keeping every position in the source.
+// Reads HTML or XHTML into its prose and the tags between, keeping every position in the source.
 //
 // Tags that cross, or are never closed, are refused. Browsers repair those in ways that move words
 // from one element to another, so we couldn't tell which words a language tag covers.
@@ -25,10 +25,12 @@ pub type Piece = text(Stretch) | tag(Role) | fence
 pub data Document {
   pieces: List<Piece> = [],
   page_tag: Text? = none,  // the page's default language as it's written, such as "en-NZ"
+  is_xhtml: Bool = false,
 }
 
 pub type Fault =
   | cut_off
+  | not_xhtml(root: Text)
   | never_closed(Text)
   | never_opened(Text)
   | crossed(closing: Text, open: Text)
@@ -38,6 +40,7 @@ pub data Malformed { at: Size, fault: Fault }
 pub fn Fault.message(self) -> Text {
   match self {
     :cut_off => "the text ends inside this tag"
+    :not_xhtml(root) => "the only XML that can be tagged is XHTML, but this begins with <{root}>"
     :never_closed(name) => "<{name}> is never closed"
     :never_opened(name) => "</{name}> closes nothing"
     :crossed(closing, open) => "</{closing}> comes while <{open}> is still open"
@@ -50,7 +53,7 @@ type Element {
   start: Int = -1,
   scope: Scope = :untagged,
   is_verbatim: Bool = false,
-  is_xml: Bool = false,  // whether `/>` and CDATA work inside it, as in <svg>
+  is_xml: Bool = false,  // whether XML's rules hold inside it, as in XHTML and <svg>
 }
 
 type Reader {
@@ -62,6 +65,7 @@ type Reader {
 
 pub fn read(source: Str) -> Document {
   var reader = Reader { source }
+  reader.open[0].is_xml = source.trim_prefix("\u{feff}").trim_start().starts_with("<?xml ")
   while reader.at < source.size {
     match scan.markup_at(source, reader.at) {
       :text => reader.read_text()
@@ -82,10 +86,12 @@ pub fn read(source: Str) -> Document {
 
 fn Reader.innermost(self) -> read Element { @open[@open.size - 1] }
 
+fn Reader.is_outside_xml_root(self) -> Bool { @open.size == 1 and @innermost().is_xml }
+
 fn Reader.read_text(edit self) {
   end = scan.text_end(@source, @at)
   parent = @innermost()
-  if not parent.is_verbatim {
+  if not parent.is_verbatim and not @is_outside_xml_root() {
     stretch = Stretch { start: @at, end, parent: parent.start, scope: parent.scope }
     @document.pieces.push(:text(stretch))
   }
@@ -97,6 +103,8 @@ fn Reader.read_comment(edit self) {
   if @innermost().is_xml and @source[@at..].starts_with("<![CDATA[") {
     @skip_past("]]>")
     @document.pieces.push(:tag(:object))
+  } else if @innermost().is_xml and @source[@at..].starts_with("<?") {
+    @skip_past("?>")
   } else {
     @at = scan.comment(@source, @at).end
   }
@@ -129,7 +137,12 @@ fn Reader.read_tag(edit self, opener: Str) -> html.Tag {
 fn Reader.read_start_tag(edit self) {
   start = @at
   tag = @read_tag("<")
-  if @find_implied_end(name => elements.is_ended_by(name, tag.name)) is some(depth) {
+  if @is_outside_xml_root() and tag.name != "html" {
+    fail Malformed { at: start, fault: :not_xhtml(tag.name) }
+  }
+
+  if not @innermost().is_xml
+      and @find_implied_end(name => elements.is_ended_by(name, tag.name)) is some(depth) {
     @open.truncate(depth)
   }
 
@@ -140,7 +153,12 @@ fn Reader.read_start_tag(edit self) {
     @document.pieces.push(:fence)
   }
 
-  is_xml = @innermost().is_xml or tag.name is "svg" | "math"
+  if tag.name == "html" and (@innermost().is_xml or tag.get("xmlns") is not none) {
+    @document.is_xhtml = true
+  }
+
+  is_xml =
+    @innermost().is_xml or tag.name is "svg" | "math" or (tag.name == "html" and @document.is_xhtml)
   if html.is_void(tag.name) or (tag.is_self_closing and is_xml) { return }
 
   is_verbatim = @innermost().is_verbatim or elements.is_verbatim(tag.name)

@@ -50,6 +50,18 @@ test "what isn't prose is left out" {
   expect outline("1 < 2 <ā") == "1 < 2 <ā"
 }
 
+test "XHTML is read by XML's rules" {
+  for start in [`<?xml version="1.0"?><html>`, `<html xmlns="http://www.w3.org/1999/xhtml">`] {
+    expect read(start).is_xhtml
+    expect outline(start + `<script/><a lang="mi"/>a<![CDATA[ > b]]><?c > d?></html>`) == "a"
+    expect outline(start + `<p lang="mi">a<div>b</div>c</p></html>`) == "mi:a|mi:b|mi:c"
+  }
+
+  expect outline(`<?xml version="1.0"?><!DOCTYPE html [<!ENTITY a "b"> %c;]><html>d</html>`) == "d"
+  expect not read("<html>").is_xhtml
+  expect read(`<?xml version="1.0"?><TEI/>`) fails Malformed { at: 21, fault: :not_xhtml("tei") }
+}
+
 test "harmless stray end tags are passed over" {
   expect outline(`<p lang=mi>a<ul><li>b</ul></p>c</br>d</body>`) == "mi:a|b|c|d"
 }
