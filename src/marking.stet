@@ -14,9 +14,16 @@ pub data Marked { text: Text, doubts: List<Doubt> }
 pub fn mark(source: Str, model: Model) -> Marked {
   output = splice.insert_all(source, new_tags(source, model))
   text = output.into_text() else panic("a tag goes between two characters")
-  document = markup.read(text) catch _ { panic("new tags nest with the old ones") }
-  doubts = review.find_doubts(text, prose.split(text, document))
+  doubts = review.find_doubts(text, read_back(text))
   Marked { text, doubts }
+}
+
+// Reads the output as a second run would, and stops the program if that run would have work to do.
+fn read_back(output: Str) -> Prose {
+  document = markup.read(output) catch _ { panic("new tags nest with the old ones") }
+  article = prose.split(output, document)
+  if article.words.any(word => word.scope == :untagged) { panic("every word has been tagged") }
+  article
 }
 
 fn new_tags(source: Str, model: Model) -> List<Insertion> {
