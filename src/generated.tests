@@ -137,7 +137,7 @@ fn letter_count(text: Str) -> Int { text.bytes.count(byte => byte.is_letter()) }
 // Scraps of markup and text, parted by bars.
 const scrap_list = "<|>|</|/>|<!--|-->|<?xml |?>|<![CDATA[|]]>|&|#|;|=|\"| |\n|'|@|.|://|1|"
   + "ā|\u{304}|\u{ad}|\u{feff}|te|the|amp|p| lang=mi|<p>|</p>|<p lang=en>|<b>|</b>|<li>|</br>|"
-  + "<svg>|</svg>|<html>|<html xmlns>|<body lang=en-NZ>|<title>|</title>|<span>|</span>"
+  + "<svg>|</svg>|<html>|<html xmlns>|</html>|<body lang=en-NZ>|<title>|</title>|<span>|</span>"
 
 test "any soup of markup is refused, or tagged once and for all" (picks: List<u8>) {
   scraps = scrap_list.split('|').list()

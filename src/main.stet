@@ -19,7 +19,7 @@ data Options {
   review: cli.File?,         // where to list the doubtful runs, or else standard error
 }
 
-type Samples = List<cli.File> where it.size > 0, "is needed at least once"
+type Samples = List<cli.File> where it.size > 0, "at least one sample is needed"
 
 Options is cli.Cli {
   article as "ARTICLE",

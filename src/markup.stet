@@ -56,6 +56,8 @@ type Element {
   is_xml: Bool = false,  // whether XML's rules hold inside it, as in XHTML and <svg>
 }
 
+fn Element.needs_end_tag(self) -> Bool { @is_xml or not elements.has_optional_end(@name) }
+
 type Reader {
   source: Str,
   at: Size = 0,
@@ -76,8 +78,7 @@ pub fn read(source: Str) -> Document {
     }
   }
 
-  if reader.open[1..].last_where(element => not elements.has_optional_end(element.name))
-      is some(unclosed) {
+  if reader.open[1..].last_where(element => element.needs_end_tag()) is some(unclosed) {
     fail Malformed { at: unclosed.start, fault: :never_closed(unclosed.name) }
   }
 
@@ -141,8 +142,7 @@ fn Reader.read_start_tag(edit self) {
     fail Malformed { at: start, fault: :not_xhtml(tag.name) }
   }
 
-  if not @innermost().is_xml
-      and @find_implied_end(name => elements.is_ended_by(name, tag.name)) is some(depth) {
+  if @find_implied_end(name => elements.is_ended_by(name, tag.name)) is some(depth) {
     @open.truncate(depth)
   }
 
@@ -185,7 +185,7 @@ fn Reader.scope_inside(edit self, tag: html.Tag) -> Scope {
 fn Reader.find_implied_end(self, ends: fn(Str) -> Bool) -> Int? {
   var found: Int? = none
   for depth, element in reverse @open {
-    if not elements.has_optional_end(element.name) { break }
+    if element.needs_end_tag() { break }
     if ends(element.name) { found = depth }
   }
 
@@ -200,21 +200,22 @@ fn Reader.read_end_tag(edit self) {
 
   // Only the end of a block can stand for end tags that were left out inside it.
   depth = @open.find_last_where(
-    element => element.name == name or role != :block or not elements.has_optional_end(element.name)
+    element => element.name == name or role != :block or element.needs_end_tag()
   ) else panic("the document itself is always open")
-  blocker = @open[depth].name
-  if blocker == name {
+  blocker = @open[depth]
+  if blocker.name == name {
     @open.truncate(depth)
   } else if is_harmless_stray(name, blocker) {
     @document.pieces.push(:fence)
   } else if @open.any(element => element.name == name) {
-    fail Malformed { at: start, fault: :crossed(name, blocker) }
+    fail Malformed { at: start, fault: :crossed(name, blocker.name) }
   } else {
     fail Malformed { at: start, fault: :never_opened(name) }
   }
 }
 
 // Whether an end tag that matches nothing can be passed over, as in `<p><ul>…</ul></p>` or `</br>`.
-fn is_harmless_stray(name: Str, inside: Str) -> Bool {
-  html.is_void(name) or (elements.has_optional_end(name) and elements.role(inside) == :block)
+fn is_harmless_stray(name: Str, inside: Element) -> Bool {
+  if html.is_void(name) { return true }
+  not inside.is_xml and elements.has_optional_end(name) and elements.role(inside.name) == :block
 }

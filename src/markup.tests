@@ -52,7 +52,9 @@ test "what isn't prose is left out" {
 
 test "XHTML is read by XML's rules" {
   for start in [`<?xml version="1.0"?><html>`, `<html xmlns="http://www.w3.org/1999/xhtml">`] {
-    expect read(start).is_xhtml
+    expect read(start + "</html>").is_xhtml
+    expect read(start + "<p>a<p>b</html>") fails Malformed { fault: :crossed("html", "p"), .. }
+    expect read(start + "</li></html>") fails Malformed { fault: :never_opened("li"), .. }
     expect outline(start + `<script/><a lang="mi"/>a<![CDATA[ > b]]><?c > d?></html>`) == "a"
     expect outline(start + `<p lang="mi">a<div>b</div>c</p></html>`) == "mi:a|mi:b|mi:c"
   }
