@@ -51,7 +51,38 @@ pub fn label(article: Prose, model: Model) -> List<Verdict> {
   settle(clues)
 }
 
+spec fn ties_around(clues: [Clue], at: Int) -> Int {
+  (clues.get(at)?.tie else 0) + (clues.get(at + 1)?.tie else 0)
+}
+
 fn settle(clues: [Clue]) -> List<Verdict> {
+  claim result.size == clues.size
+
+  // A shared spelling, with only spaces between it and two words of one language, gets that
+  // language.
+  claim every at in 1..clues.size - 1 {
+    if clues[at].evidence.familiarity == :shared
+        and clues[at].tie >= tie_across(:space)
+        and clues[at + 1].tie >= tie_across(:space)
+        and result[at - 1].language == result[at + 1].language {
+      result[at].language == result[at - 1].language
+    }
+  }
+
+  // A shared spelling with no neighbors is never passed as sure.
+  claim every at in 0..clues.size {
+    if clues[at].evidence.familiarity == :shared and ties_around(clues, at) == 0 {
+      result[at].is_doubtful
+    }
+  }
+
+  // A word whose own evidence outweighs its ties is never overruled.
+  claim every at in 0..clues.size {
+    if clues[at].evidence.lean.abs() > ties_around(clues, at) {
+      (result[at].language == :maori) == (clues[at].evidence.lean > 0)
+    }
+  }
+
   before = pulls_from_before(clues)
   after = pulls_from_after(clues)
   List.filled_by(clues.size, at => judge(clues[at].evidence, before[at] + after[at]))
@@ -76,6 +107,11 @@ fn pass_on(lean: Int, tie: Tie) -> Int { lean.clamp(-tie, tie) }
 
 // Returns how far all the words before each one pull it toward Māori.
 fn pulls_from_before(clues: [Clue]) -> List<Int> {
+  claim result.size == clues.size and (clues.is_empty() or result[0] == 0)
+  claim every at in 1..clues.size {
+    result[at] == pass_on(result[at - 1] + clues[at - 1].evidence.lean, clues[at].tie)
+  }
+
   var pulls = List.filled(clues.size, 0)
   for at in 1..clues.size {
     pulls[at] = pass_on(pulls[at - 1] + clues[at - 1].evidence.lean, clues[at].tie)
@@ -85,6 +121,11 @@ fn pulls_from_before(clues: [Clue]) -> List<Int> {
 }
 
 fn pulls_from_after(clues: [Clue]) -> List<Int> {
+  claim result.size == clues.size and (clues.is_empty() or result[clues.size - 1] == 0)
+  claim every at in 1..clues.size {
+    result[at - 1] == pass_on(result[at] + clues[at].evidence.lean, clues[at].tie)
+  }
+
   var pulls = List.filled(clues.size, 0)
   for at in reverse 1..clues.size {
     pulls[at - 1] = pass_on(pulls[at] + clues[at].evidence.lean, clues[at].tie)

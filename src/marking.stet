@@ -12,6 +12,10 @@ pub data Marked { text: Text, doubts: List<Doubt> }
 
 // Fails if the article's own tags don't nest.
 pub fn mark(source: Str, model: Model) -> Marked {
+  claim if succeeds {
+    splice.without(result.text.bytes, new_tags(source, model), source.size) == some(source.bytes)
+  }
+
   output = splice.insert_all(source, new_tags(source, model))
   text = output.into_text() else panic("a tag goes between two characters")
   doubts = review.find_doubts(text, read_back(text))

@@ -17,6 +17,7 @@ pub type Familiarity =
   | strange  // it has a letter that no sample has
 
 pub data Evidence { lean: Lean, familiarity: Familiarity }
+  where familiarity != :shared or lean.abs() <= max_shared_lean
 
 // An existing tag outweighs any neighbors. A third language favors neither of ours.
 pub fn Evidence.of_tag(language: Language?) -> Evidence {
@@ -110,8 +111,6 @@ pub fn Model.knows_pair(self, first: Str, second: Str) -> Bool {
 }
 
 pub fn Model.weigh(self, spelling: Str) -> Evidence {
-  claim if result.familiarity == :shared { result.lean.abs() <= max_shared_lean }
-
   maori = @lessons.maori
   english = @lessons.english
 

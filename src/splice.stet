@@ -3,9 +3,26 @@
 // `at` is a position in the source.
 pub data Insertion { at: Size, tag: List<u8> }
 
+// Takes the insertions out of `output`, which stands for `size` bytes of the source. It's none if a
+// tag isn't where it should be.
+pub spec fn without(output: [u8], insertions: [Insertion], size: Int) -> [u8]? {
+  last = insertions.last() else return output
+  tag_end = output.size - (size - last.at)
+  tag_start = tag_end - last.tag.size
+  if not (0 <= tag_start and tag_end <= output.size) { return none }
+  if output[tag_start..tag_end] != last.tag { return none }
+  without(output[..tag_start] + output[tag_end..], insertions[..insertions.size - 1], size)
+}
+
 pub fn insert_all(source: [u8], insertions: [Insertion]) -> List<u8> {
+  // Taking the new tags out again gives back every byte of the source.
+  claim without(result, insertions, source.size) == some(source)
+
   var output = List<u8>(), copied = 0
-  for insertion in insertions {
+  for done, insertion in insertions {
+    invariant 0 <= copied <= source.size
+    invariant without(output + source[copied..], insertions[..done], source.size) == some(source)
+
     output.extend(source[copied..insertion.at])
     output.extend(insertion.tag)
     copied = insertion.at
