@@ -36,17 +36,12 @@ pub fn plan(fragments: [Fragment], verdicts: [Verdict?]) -> List<Span> {
 
   var spans = List<Span>(), first = 0
   while first < fragments.size {
-    invariant 0 <= first <= fragments.size and are_in_order(spans)
     invariant every span in spans { fits(span, fragments, verdicts) and span.last < first }
-    invariant every at in 0..first {
-      if verdicts[at] is not none { is_covered(at, spans) }
-    }
 
     var end = first + 1
     while end < fragments.size
         and verdicts[end] == verdicts[first]
         and fragments[end].zone == fragments[first].zone {
-      invariant first < end <= fragments.size
       invariant every at in first..end {
         verdicts[at] == verdicts[first] and fragments[at].zone == fragments[first].zone
       }
@@ -89,10 +84,6 @@ fn cover_run(fragments: [Fragment], start: Size, end: Size, verdict: Verdict) ->
   var spans = List<Span>(), first = start
   while first < end {
     invariant start <= first <= end and are_in_order(spans)
-    invariant every span in spans {
-      is_inside_run(span, fragments, start, first) and span.verdict == verdict
-    }
-
     invariant every at in start..first { is_covered(at, spans) }
 
     last = last_in_parent.get(fragments[first].parent) else panic("each parent was recorded")

@@ -20,7 +20,7 @@ pub fn insert_all(source: [u8], insertions: [Insertion]) -> List<u8> {
 
   var output = List<u8>(), copied = 0
   for done, insertion in insertions {
-    invariant 0 <= copied <= source.size
+    // If the rest were copied now, taking out the tags so far would give the source.
     invariant without(output + source[copied..], insertions[..done], source.size) == some(source)
 
     output.extend(source[copied..insertion.at])
