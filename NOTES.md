@@ -17,4 +17,26 @@
 4. Running the command on its own output adds nothing.
 5. A spelling that both languages share, such as "take", follows the words around it.
 6. Every doubtful run is listed for a speaker, until someone settles it.
-7. A run that fails leaves my article as it was, and no run overwrites a sample.
+7. A run that fails never leaves my article half written, and no run overwrites a sample.
+
+## Other rules
+- Both languages are wrapped, even the page's default. Its spans repeat its code, such as `en-NZ`.
+- A span starts and ends at a word, so punctuation and numbers at a run's edge stay outside it.
+- A run is split into several spans where one would cross a tag, or would hold a block, an empty
+  line, a picture, code, another script, or an element with a language, `title` or `aria-label`.
+- Attributes, comments, CDATA, code, scripts, styles, `<title>`, menus, text areas, SVG and MathML
+  are left alone. So are web and e-mail addresses, and words in scripts other than Latin.
+- An element that HTML doesn't define counts as a block. Words don't sway each other across a block
+  or an empty line, and sway each other less across punctuation, bold, italics and links.
+- A word goes on through inline tags, as in `<b>whaka</b>papa`, and ends at a hyphen. A possessive
+  such as "iwi's" takes its stem's language.
+- Words are compared without case, and a macron may be typed in any way, but "māte" isn't "mate".
+- A word is doubtful if the odds for its label are under about twelve to one, if it has a letter that
+  no sample has, or if both languages have it and its neighbors don't support the label. An exact
+  tie is guessed to be English.
+- Nothing is learned from a doubtful run in a sample, or from an untagged word with a macron in an
+  English sample.
+- An empty `lang=""` counts as a third language. `xml:lang` counts as `lang`, and wins over it.
+- HTML may leave out the end tags that its standard lets it, and have a stray `</p>` or `</br>`. A
+  page is XHTML if it has an XML declaration or `<html xmlns>`, and then needs every end tag.
+- The list of doubts replaces the `--review` file on every run, even when it's empty.
