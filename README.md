@@ -46,7 +46,8 @@ Proved, for every input on which the command finishes:
 - Taking the new tags out of the tagged article gives back the original, byte for byte.
 - Each new span opens and closes directly inside one element, and overlaps no other new span. Every
   untagged word gets one, and none holds a word that already has a language. This is about the words
-  and elements that were found. Finding them, and writing the spans' tags, are only tested.
+  and elements that were found. Finding them, and writing each span's tags in its place, are
+  only tested.
 - A shared spelling with only spaces between it and two words of one language gets that language.
   One with no neighbors is doubtful. A word whose own evidence outweighs its ties to its neighbors
   is never overruled. Working out the evidence and the ties from the text is only tested.

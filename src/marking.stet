@@ -47,6 +47,12 @@ fn new_tags(source: Str, model: Model) -> List<Insertion> {
 
 // Returns the verdict for each fragment that has no language yet.
 fn verdicts_to_tag(article: Prose, verdicts: [Verdict]) -> List<Verdict?> {
+  claim result.size == article.fragments.size
+  claim every at, fragment in article.fragments {
+    (result[at] is none)
+      == (article.words.get(fragment.word)?.scope is some(:tagged(_) | :doubtful(_)))
+  }
+
   article.fragments.map(fragment => {
     if article.words[fragment.word].scope == :untagged {
       some(verdicts[fragment.word])
