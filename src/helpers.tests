@@ -1,3 +1,4 @@
+import ./marking
 import ./markup
 import ./model { Lessons, Model }
 import ./prose { Prose }
@@ -15,3 +16,13 @@ pub fn model_of(maori: Str, english: Str) -> Model {
 }
 
 pub fn demo_model() -> Model { model_of(maori_sample, english_sample) }
+
+// Tags an article, and shows each new span in brackets, as in "[mi te reo]".
+pub fn bracketed(source: Str, model: Model) -> Text {
+  marking.mark(source, model).text
+    .replace(`<span lang="mi" data-review="">`, "[mi? ")
+    .replace(`<span lang="en" data-review="">`, "[en? ")
+    .replace(`<span lang="mi">`, "[mi ")
+    .replace(`<span lang="en">`, "[en ")
+    .replace("</span>", "]")
+}

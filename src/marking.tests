@@ -1,14 +1,6 @@
-import ./helpers { demo_model }
+import ./helpers { bracketed, demo_model }
 
-// Shows each new span in brackets, as in "[mi te reo]".
-fn marked(source: Str) -> Text {
-  mark(source, demo_model()).text
-    .replace(`<span lang="mi" data-review="">`, "[mi? ")
-    .replace(`<span lang="en" data-review="">`, "[en? ")
-    .replace(`<span lang="mi">`, "[mi ")
-    .replace(`<span lang="en">`, "[en ")
-    .replace("</span>", "]")
-}
+fn marked(source: Str) -> Text { bracketed(source, demo_model()) }
 
 test "each run is wrapped" {
   expect mark("<p>The word whānau means family.</p>", demo_model()).text
@@ -37,6 +29,16 @@ test "a run never holds a picture, code, a tooltip or another script" {
     == `[mi te whānau] <img alt="family"> [mi te hapū] <code>x</code> [mi te iwi] λ [mi te waka]`
   expect marked(`te <a title="family">whānau</a> nui`)
     == `[mi te] <a title="family">[mi whānau]</a> [mi nui]`
+}
+
+test "a run never holds an element with a language or a label, even an empty one" {
+  attribute = each("lang", "xml:lang", "title", "aria-label")
+  expect marked("te whānau <i {attribute}=fr></i> te hapū")
+    == "[mi te whānau] <i {attribute}=fr></i> [mi te hapū]"
+}
+
+test "a run never holds an empty line" {
+  expect marked("te whānau\n\nte hapū\nte iwi") == "[mi te whānau]\n\n[mi te hapū\nte iwi]"
 }
 
 test "existing tags are kept, even where the samples disagree" {

@@ -20,6 +20,12 @@ test "a language tag covers all that's inside it, until another does" {
   expect outline(`<i lang="&#109;i">a</i><i data-lang="mi">b</i>`) == "mi:a|b"
 }
 
+test "xml:lang wins over lang, whichever comes first" {
+  expect outline(`<i lang="en" xml:lang="mi">a</i><i xml:lang="mi" lang="en">b</i>`) == "mi:a|mi:b"
+  expect outline(`<html lang="en" xml:lang="fr">a`) == "other:a"
+  expect read(`<html lang="en" xml:lang="mi">a`).page_tag == "mi"
+}
+
 test "a language that's marked for review is only a guess" {
   expect outline(`<i lang="mi" data-review>a<b lang="mi">b</b></i>`) == "mi?a|mi:b"
 }
