@@ -59,7 +59,7 @@ pub table has_optional_end(name: Str) -> Bool {
 pub fn is_ended_by(open: Str, next: Str) -> Bool {
   match open {
     "p" => ends_paragraph(next)
-    "head" => next is "head" | "body"
+    "head" => not belongs_in_head(next)
     "dt" | "dd" => next is "dt" | "dd"
     "rp" | "rt" => next is "rp" | "rt"
     "option" => next is "option" | "optgroup"
@@ -69,6 +69,12 @@ pub fn is_ended_by(open: Str, next: Str) -> Bool {
     "thead" | "tbody" | "tfoot" => is_table_section(next)
     else => has_optional_end(open) and next == open
   }
+}
+
+table belongs_in_head(name: Str) -> Bool {
+  "base" or "basefont" or "bgsound" or "link" or "meta" or "noframes" or "noscript" => true
+  "script" or "style" or "template" or "title" => true
+  else                                         => false
 }
 
 fn is_table_section(name: Str) -> Bool {
@@ -81,6 +87,6 @@ table ends_paragraph(name: Str) -> Bool {
   "figure" or "footer" or "form" or "header" or "hgroup" or "hr" or "li" => true
   "h1" or "h2" or "h3" or "h4" or "h5" or "h6" or "main" or "menu" or "nav" => true
   "ol" or "p" or "pre" or "search" or "section" or "summary" or "table" => true
-  "ul" or "xmp" => true
-  else          => false
+  "ul" or "xmp" or "dir" or "listing" => true
+  else                                => false
 }

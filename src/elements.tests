@@ -62,7 +62,7 @@ test "a span may hold an inline element" {
 const paragraph_enders = """
   address article aside blockquote center details dialog div dl dt dd fieldset figcaption figure
   footer form h1 h2 h3 h4 h5 h6 header hgroup li main menu nav ol p pre search section summary
-  table ul
+  table ul dir listing
   """
 
 test "a heading or another block ends an open paragraph, and its language with it" {
@@ -101,9 +101,17 @@ test "an item, a cell or a row ends at the next one, and not at what it holds" {
   expect_ended("tr", enders: "tr thead tbody tfoot", children: "td th")
   expect_ended("caption colgroup", enders: "colgroup thead tbody tfoot tr td th", children: "b")
   expect_ended("thead tbody tfoot", enders: "caption colgroup thead tbody tfoot", children: "tr td")
-  expect_ended("head", enders: "body", children: "")
   expect_ended("optgroup", enders: "optgroup", children: "option")
   expect untagged("<option>a<optgroup>b") == "b"
+}
+
+test "the head ends at the first thing that belongs in the body" {
+  for rest in ["<body>a", "<p>a", "<h1>a</h1>", "a"] {
+    expect untagged("<html><head lang=mi>\n<meta><link><title>b</title>\n{rest}") == "a"
+  }
+
+  expect untagged("<head lang=mi> <meta><style></style><noscript>a</noscript></head>b") == "b"
+  expect untagged("<html xmlns><head lang=mi>a<p>b</p></head>c</html>") == "c"
 }
 
 test "any other element needs its end tag" {

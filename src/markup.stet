@@ -91,6 +91,10 @@ fn Reader.is_outside_xml_root(self) -> Bool { @open.size == 1 and @innermost().i
 
 fn Reader.read_text(edit self) {
   end = scan.text_end(@source, @at)
+  if @innermost().name == "head" and not @innermost().is_xml and not @source[@at..end].is_blank() {
+    _ = @open.pop()  // Words begin the body, even if the page never says so.
+  }
+
   parent = @innermost()
   if not parent.is_verbatim and not @is_outside_xml_root() {
     stretch = Stretch { start: @at, end, parent: parent.start, scope: parent.scope }
