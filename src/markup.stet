@@ -106,18 +106,45 @@ fn Reader.read_text(edit self) {
 
 fn Reader.read_comment(edit self) {
   if @innermost().is_xml and @source[@at..].starts_with("<![CDATA[") {
-    @skip_past("]]>")
     @document.pieces.push(:tag(:object))
-  } else if @innermost().is_xml and @source[@at..].starts_with("<?") {
-    @skip_past("?>")
-  } else {
-    @at = scan.comment(@source, @at).end
   }
+
+  if not (@innermost().is_xml and @skip_xml_section()) { @at = scan.comment(@source, @at).end }
 }
 
-fn Reader.skip_past(edit self, closer: Str) {
-  offset = @source[@at..].find_bytes(closer) else fail Malformed { at: @at, fault: :cut_off }
-  @at += offset + closer.size
+// Moves past a comment, CDATA or processing instruction. Returns false if none begins here.
+fn Reader.skip_xml_section(edit self) -> Bool {
+  rest = @source[@at..]
+  if rest.starts_with("<!--") {
+    @skip_between("<!--", "-->")
+  } else if rest.starts_with("<![CDATA[") {
+    @skip_between("<![CDATA[", "]]>")
+  } else if rest.starts_with("<?") {
+    @skip_between("<?", "?>")
+  } else {
+    return false
+  }
+
+  true
+}
+
+fn Reader.skip_between(edit self, opener: Str, closer: Str) {
+  start = @at + opener.size
+  size = @source[start..].find_bytes(closer) else fail Malformed { at: @at, fault: :cut_off }
+  @at = start + size + closer.size
+}
+
+// Moves to the end tag of a script or other raw text. In XML, one inside CDATA or a comment doesn't
+// count.
+fn Reader.skip_raw_text(edit self, name: Str) {
+  var end = scan.raw_text_end(@source, @at, name)
+  while @innermost().is_xml and @source[@at..end].find('<') is some(offset) {
+    @at += offset
+    if not @skip_xml_section() { @at += 1 }
+    if @at > end { end = scan.raw_text_end(@source, @at, name) }
+  }
+
+  @at = end
 }
 
 // Reads the start or end tag at the current position, and moves past it.
@@ -168,7 +195,7 @@ fn Reader.read_start_tag(edit self) {
   is_verbatim = @innermost().is_verbatim or elements.is_verbatim(tag.name)
   scope = @scope_inside(tag)
   @open.push(Element { name: tag.name, start, scope, is_verbatim, is_xml })
-  if elements.holds_raw_text(tag.name) { @at = scan.raw_text_end(@source, @at, tag.name) }
+  if elements.holds_raw_text(tag.name) { @skip_raw_text(tag.name) }
 }
 
 // Returns the scope that a start tag opens, and notes the page's default language.

@@ -70,6 +70,26 @@ test "XHTML is read by XML's rules" {
   expect read(`<?xml version="1.0"?><TEI/>`) fails Malformed { at: 21, fault: :not_xhtml("tei") }
 }
 
+test "in XHTML, a comment or a script ends where XML ends it" {
+  for hidden in [
+    "<!--> a -->",
+    "<!---> a -->",
+    "<script><![CDATA[ '</script> a <script>' ]]></script>",
+    "<script>//<![CDATA[\n write('<script></script>') //]]></script>",
+    "<style><!-- </style> a <style> --></style>",
+    "<script>if (a<b) c</script>",
+  ] {
+    expect outline("<html xmlns>{hidden}d</html>") == "d"
+  }
+
+  expect read("<html xmlns><script><![CDATA[</script></html>") fails Malformed {
+    at: 20,
+    fault: :cut_off,
+  }
+
+  expect outline("<!-->a<script><![CDATA[</script>b") == "a|b"
+}
+
 test "harmless stray end tags are passed over" {
   expect outline(`<p lang=mi>a<ul><li>b</ul></p>c</br>d</body>`) == "mi:a|b|c|d"
 }
