@@ -25,7 +25,8 @@
 - A run is split into several spans where one would cross a tag, or would hold a block, an empty
   line, a picture, code, another script, or an element with a language, `title` or `aria-label`.
 - Attributes, comments, CDATA, code, scripts, styles, `<title>`, menus, text areas, SVG and MathML
-  are left alone. So are web and e-mail addresses, and words in scripts other than Latin.
+  are left alone, even with a prefix, as in `<m:math>`. So are web and e-mail addresses, and words
+  in scripts other than Latin.
 - An element that HTML doesn't define counts as a block. Words don't sway each other across a block
   or an empty line, and sway each other less across punctuation, bold, italics and links.
 - A word goes on through inline tags, as in `<b>whaka</b>papa`, and ends at a hyphen. A possessive

@@ -36,6 +36,14 @@ test "code, menus, pictures and formulas are left alone, and no span holds one" 
   }
 }
 
+test "a formula, a picture or a script is left alone under a namespace's prefix too" {
+  for name in names("m:math mml:math svg:svg svg:style h:script") {
+    expect untagged("<html xmlns>a<{name}>b<x:y>c</x:y></{name}>d</html>") == "a d"
+  }
+
+  expect untagged("<p>a<o:p>b</o:p>") == "a b"
+}
+
 test "no span holds a block, or an element that HTML doesn't define" {
   for name in names("div p h1 li td pre blockquote table button entry") {
     expect marked("te <{name}>whānau</{name}> iwi")

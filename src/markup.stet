@@ -192,11 +192,14 @@ fn Reader.read_start_tag(edit self) {
     @innermost().is_xml or tag.name is "svg" | "math" or (tag.name == "html" and @document.is_xhtml)
   if html.is_void(tag.name) or (tag.is_self_closing and is_xml) { return }
 
-  is_verbatim = @innermost().is_verbatim or elements.is_verbatim(tag.name)
+  is_verbatim = @innermost().is_verbatim or elements.is_verbatim(without_prefix(tag.name))
   scope = @scope_inside(tag)
   @open.push(Element { name: tag.name, start, scope, is_verbatim, is_xml })
   if elements.holds_raw_text(tag.name) { @skip_raw_text(tag.name) }
 }
+
+// A namespace may be given by a prefix, as in `<m:math>` or `<svg:style>`.
+fn without_prefix(name: Str) -> Str { name.cut(':').1 else name }
 
 // Returns the scope that a start tag opens, and notes the page's default language.
 fn Reader.scope_inside(edit self, tag: html.Tag) -> Scope {
