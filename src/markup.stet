@@ -67,7 +67,7 @@ type Reader {
 
 pub fn read(source: Str) -> Document {
   var reader = Reader { source }
-  reader.open[0].is_xml = source.trim_prefix("\u{feff}").trim_start().starts_with("<?xml ")
+  reader.open[0].is_xml = source.trim_prefix("\u{feff}").words().first() == "<?xml"
   while reader.at < source.size {
     match scan.markup_at(source, reader.at) {
       :text => reader.read_text()
@@ -177,15 +177,18 @@ fn Reader.read_start_tag(edit self) {
     @open.truncate(depth)
   }
 
+  if tag.name == "html" and (@innermost().is_xml or tag.get("xmlns") is not none) {
+    @document.is_xhtml = true
+
+    // What looked like text before the first tag was the rest of a doctype with declarations in it.
+    if @document.pieces.all(piece => piece is :text(_)) { @document.pieces.clear() }
+  }
+
   @document.pieces.push(:tag(elements.role(tag.name)))
 
   // A span around a tooltip would give it a language, and nobody has read its words.
   if ["lang", "xml:lang", "title", "aria-label"].any(name => tag.get(name) is not none) {
     @document.pieces.push(:fence)
-  }
-
-  if tag.name == "html" and (@innermost().is_xml or tag.get("xmlns") is not none) {
-    @document.is_xhtml = true
   }
 
   is_xml =

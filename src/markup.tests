@@ -70,6 +70,12 @@ test "XHTML is read by XML's rules" {
   expect read(`<?xml version="1.0"?><TEI/>`) fails Malformed { at: 21, fault: :not_xhtml("tei") }
 }
 
+test "what comes before an XHTML page isn't prose, and any space may follow <?xml" {
+  expect outline(`<!DOCTYPE html [<!ENTITY a "b"> %c;]><html xmlns>d</html>`) == "d"
+  expect outline(`<p>a</p><html xmlns>b</html>`) == "a|b"
+  expect read("\u{feff}<?xml\nversion='1.0'?><TEI/>") fails Malformed { fault: :not_xhtml(_), .. }
+}
+
 test "in XHTML, a comment or a script ends where XML ends it" {
   for hidden in [
     "<!--> a -->",
