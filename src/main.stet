@@ -37,11 +37,24 @@ table Trouble | exit_code: u8 {
 
 data Failure { trouble: Trouble, message: Text }
 
-fn read_text(path: Path?, name: Str) -> Text {
-  bytes = io.reader_or_stdin(path).read_all() catch e {
-    fail Failure { trouble: :bad_files, message: "{e}" }
+fn unusable(error: io.Error) -> Failure { Failure { trouble: :bad_files, message: "{error}" } }
+
+fn read_article(options: Options) -> List<u8> {
+  path = options.article?.path()
+
+  // An article that comes by `< FILE` has no name, so `refuse_overwrites` can't protect it.
+  if path is none and options.review is some(list) and io.open_stdin() is some(input) {
+    if io.stat(list.path()) is some(stat) and stat.is_same_file(input.stat()) {
+      fail Failure { trouble: :bad_files, message: "{list.text()} is the article" }
+    }
+
+    return input.read_all()
   }
 
+  io.reader_or_stdin(path).read_all()
+}
+
+fn decode(take bytes: List<u8>, name: Str) -> Text {
   // UTF-16 can pass for UTF-8, but for its zero bytes.
   is_text = not bytes.has(0)
   if is_text and bytes.into_text() is some(text) { return text }
@@ -55,7 +68,8 @@ fn locate(malformed: Malformed, name: Str, source: Str) -> Failure {
 
 fn learn_from(edit lessons: Lessons, samples: [cli.File], language: Language) {
   for sample in samples {
-    source = read_text(sample.path(), sample.text())
+    bytes = io.reader(sample.path()).read_all() catch e { fail unusable(e) }
+    source = decode(bytes, sample.text())
     document = markup.read(source) catch e { fail locate(e, sample.text(), source) }
     lessons.learn(prose.split(source, document), language)
   }
@@ -89,7 +103,7 @@ fn refuse_same(target: cli.File?, other: cli.File, description: Str) {
   // `is_within` also compares names that don't exist yet.
   is_same = (io.is_same_file(file.path(), other.path())
       or io.is_within(file.path(), other.path())) catch e {
-    fail Failure { trouble: :bad_files, message: "{e}" }
+    fail unusable(e)
   }
 
   if is_same {
@@ -107,7 +121,8 @@ fn run(options: Options) {
   refuse_overwrites(options)
   model = train(options)
   name = options.article?.text() else "-"
-  source = read_text(options.article?.path(), name)
+  bytes = read_article(options) catch io.Error(e) { fail unusable(e) }
+  source = decode(bytes, name)
   marked = marking.mark(source, model) catch e { fail locate(e, name, source) }
   listing = review.listing(options.out?.text() else name, marked.doubts)
 

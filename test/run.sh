@@ -33,6 +33,22 @@ ln -s mi link
 expect_exit 2 "$PROGRAM" -m mi -e en in -o link
 expect_text err 'is one of the samples'
 
+ln en hard-link
+expect_exit 2 "$PROGRAM" -m mi -e en in -r hard-link
+expect_text err 'is one of the samples'
+
+# The list never replaces an article that comes by standard input.
+expect_exit 2 "$PROGRAM" -m mi -e en -r in < in
+expect_text err 'in is the article'
+diff expected in
+
+echo 'an old list' > list
+expect_exit 0 "$PROGRAM" -m mi -e en -r list < in
+diff expected out
+diff /dev/null list
+cat in | expect_exit 0 "$PROGRAM" -m mi -e en -r list
+diff expected out
+
 expect_exit 2 "$PROGRAM" -m mi -e en missing
 expect_text err 'no such file or folder'
 
