@@ -1,63 +1,12 @@
 // Tries the main rules on generated articles. The library's tokenizer is the judge, so that a
 // mistake in our own reader can't hide itself.
 import html
+import ./articles { Page, Step, abbreviated, article_of }
 import ./context
 import ./helpers { model_of }
 import ./marking
 import ./markup
 import ./model { Model }
-
-table Bit    | source: Str {
-  maori      | "whānau "
-  english    | "the "
-  both       | "take "
-  half_word  | "whaka"
-  strange    | "ça"
-  decomposed | "a\u{304}"
-  reference  | "&#257;"
-  unfinished | "&not"
-  ampersand  | "&"
-  apostrophe | "'"
-  number     | "1"
-  stop       | ". "
-  less_than  | "< "
-  empty_line | "\r\n\r\n"
-  greek      | "λ"
-  comment    | "<!-- <b> te -->"
-  line_break | "<br>"
-  picture    | `<img alt="a > b">`
-  script     | "<script>te <b></script>"
-}
-
-// Each of these is written with the attribute `old`, which tells it from a new tag.
-table Wrapper | name: Str | attributes: Str {
-  bold        | "b"       | ""
-  span        | "span"    | " class='x'"
-  block       | "div"     | ""
-  code        | "code"    | ""
-  maori       | "span"    | " lang='mi'"
-  english     | "div"     | " lang='en'"
-  french      | "i"       | " lang='fr'"
-}
-
-type Step = add(Bit) | open(Wrapper) | close
-
-fn article_of(steps: [Step]) -> Text {
-  var article = "", open = List<Wrapper>()
-  for step in steps {
-    match step {
-      :add(bit) => article.add(bit.source)
-      :open(wrapper) => {
-        article.add("<{wrapper.name}{wrapper.attributes} old>")
-        open.push(wrapper)
-      }
-      :close => if open.pop() is some(wrapper) { article.add("</{wrapper.name}>") }
-    }
-  }
-
-  while open.pop() is some(wrapper) { article.add("</{wrapper.name}>") }
-  article
-}
 
 fn small_model() -> Model {
   model_of("te whānau me te take", "the family will take the boat")
@@ -68,23 +17,39 @@ fn mark(source: Str) -> marking.Marked { marking.mark(source, small_model()) }
 // What's shown of one character: its language, and the existing elements around it.
 data Character { char: Char, language: Text?, is_new: Bool, inside: List<Text> }
 
-// Fails the test if an end tag doesn't close the innermost element.
+fn is_new(tag: html.Tag) -> Bool { tag.name == "span" and tag.get("old") is none }
+
+fn language_of(tag: html.Tag) -> Str? { tag.get("xml:lang") else tag.get("lang") }
+
+// English or Māori on the page is only a default.
+fn settles_language(tag: html.Tag) -> Bool {
+  language_of(tag) is some(code) and not (tag.name is "html" | "body" and code is "en-NZ" | "mi-NZ")
+}
+
+fn may_be_in_new_span(tag: html.Tag) -> Bool {
+  tag.name is "b" | "i" | "span" | "br"
+    and not tag.attributes.any(((name, _)) => name is "lang" | "xml:lang" | "title" | "aria-label")
+}
+
+// Fails the test if an end tag doesn't close the innermost element, or if a new span holds a tag
+// that it shouldn't.
 fn shown(source: Str) -> List<Character> {
   var characters = List<Character>(), open = List<html.Tag>()
   for token in html.tokens(source) {
     match token {
-      :start(tag) => if not html.is_void(tag.name) { open.push(tag) }
+      :start(tag) => {
+        if open.any(is_new) { expect may_be_in_new_span(tag) }
+        if not html.is_void(tag.name) { open.push(tag) }
+      }
       :end(name) => expect open.pop()?.name == name
-      :comment(_) => {}
+      :comment(text) => expect not text.contains("span")
       :text(text) => for char in text.chars {
-        nearest = open.last_where(tag => tag.get("lang") is not none)
+        nearest = open.last_where(settles_language)
         characters.push(Character {
           char,
-          language: nearest?.get("lang"),
-          is_new: nearest is some(tag) and tag.get("old") is none,
-          inside: open
-            .filter(tag => tag.name != "span" or tag.get("old") is not none)
-            .map(tag => tag.name),
+          language: if nearest is some(tag) { language_of(tag) } else { none },
+          is_new: nearest is some(tag) and is_new(tag),
+          inside: open.filter(tag => not is_new(tag)).map(tag => tag.name),
         })
       }
     }
@@ -94,35 +59,67 @@ fn shown(source: Str) -> List<Character> {
   characters
 }
 
-test "tags nest, old languages hold, and every other word gets one" (steps: List<Step>) {
-  source = article_of(steps)
+fn Character.is_prose(self) -> Bool {
+  @char != 'λ'
+    and not @inside.any(name => name is "code" | "script" | "style" | "textarea" | "math")
+}
+
+fn Character.is_letter(self) -> Bool { @is_prose() and @char is 'a'..='z' | 'ā' | 'ç' }
+
+test "tags nest, old languages hold, and every other word gets one" (
+  page: Page,
+  steps: List<Step>,
+) {
+  source = article_of(page, steps)
   before = shown(source)
   after = shown(mark(source).text)
   expect after.map(each => (each.char, each.inside)) == before.map(each => (each.char, each.inside))
   for at, was in before {
     if was.language is not none {
       expect after[at] == was
-    } else if was.inside.has("code") or was.inside.has("script") or was.char == 'λ' {
+    } else if not was.is_prose() {
       expect after[at].language is none
-    } else if was.char is 'a'..='z' | 'ā' | 'ç' {
+    } else if was.is_letter() {
       expect after[at].is_new
     }
   }
 }
 
-test "a second run adds nothing and lists the same doubts, with any samples" (steps: List<Step>) {
-  once = mark(article_of(steps))
-  expect mark(once.text) == once
-  expect marking.mark(once.text, model_of("the", "te take")) == once
+test "only spans are added, with the page's own codes" (page: Page, steps: List<Step>) {
+  source = article_of(page, steps)
+  var text = mark(source).text
+  for code in [page.english, page.maori] {
+    start = "<span lang=\"{code}\"" + if page.is_xhtml { " xml:lang=\"{code}\"" } else { "" }
+    text = text.replace(start + ">", "").replace(start + ` data-review="">`, "")
+  }
+
+  expect text.replace("</span>", "") == source.replace("</span>", "")
 }
 
-test "every doubtful word is listed" (steps: List<Step>) {
-  source = article_of(steps)
+test "end tags that are left out change nothing" (page: Page, steps: List<Step>) {
+  source = article_of(page, steps)
+  in_full = mark(source)
+  expect mark(abbreviated(source)) == marking.Marked { ..in_full, text: abbreviated(in_full.text) }
+}
+
+test "a second run adds nothing and lists the same doubts, with any samples" (
+  page: Page,
+  steps: List<Step>,
+) {
+  source = article_of(page, steps)
+  for once in [mark(source), mark(abbreviated(source))] {
+    expect mark(once.text) == once
+    expect marking.mark(once.text, model_of("the", "te take")) == once
+  }
+}
+
+test "every doubtful word is listed" (page: Page, steps: List<Step>) {
+  source = article_of(page, steps)
   article = helpers.prose_of(source)
   var doubtful = 0
   for at, verdict in context.label(article, small_model()) {
     word = article.words[at]
-    if word.scope == :untagged and verdict.is_doubtful {
+    if word.scope is :doubtful(_) or (word.scope == :untagged and verdict.is_doubtful) {
       doubtful += letter_count(article.written(word))
     }
   }
