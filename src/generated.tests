@@ -7,6 +7,7 @@ import ./helpers { model_of }
 import ./marking
 import ./markup
 import ./model { Model }
+import ./review
 
 fn small_model() -> Model {
   model_of("te whānau me te take", "the family will take the boat")
@@ -15,7 +16,7 @@ fn small_model() -> Model {
 fn mark(source: Str) -> marking.Marked { marking.mark(source, small_model()) }
 
 // What's shown of one character: its language, and the existing elements around it.
-data Character { char: Char, language: Text?, is_new: Bool, inside: List<Text> }
+data Character { char: Char, language: Text?, is_new: Bool, is_guess: Bool, inside: List<Text> }
 
 fn is_new(tag: html.Tag) -> Bool { tag.name == "span" and tag.get("old") is none }
 
@@ -49,6 +50,7 @@ fn shown(source: Str) -> List<Character> {
           char,
           language: if nearest is some(tag) { language_of(tag) } else { none },
           is_new: nearest is some(tag) and is_new(tag),
+          is_guess: nearest?.get("data-review") is not none,
           inside: open.filter(tag => not is_new(tag)).map(tag => tag.name),
         })
       }
@@ -64,7 +66,9 @@ fn Character.is_prose(self) -> Bool {
     and not @inside.any(name => name is "code" | "script" | "style" | "textarea" | "math")
 }
 
-fn Character.is_letter(self) -> Bool { @is_prose() and @char is 'a'..='z' | 'ā' | 'ç' }
+fn is_letter(char: Char) -> Bool { char is 'a'..='z' | 'ā' | 'ç' }
+
+fn Character.is_letter(self) -> Bool { @is_prose() and is_letter(@char) }
 
 test "tags nest, old languages hold, and every other word gets one" (
   page: Page,
@@ -113,23 +117,53 @@ test "a second run adds nothing and lists the same doubts, with any samples" (
   }
 }
 
-test "every doubtful word is listed" (page: Page, steps: List<Step>) {
+fn letters_of(text: Str) -> List<Char> { text.char_list().filter(is_letter) }
+
+test "each new span shows its words' verdict" (page: Page, steps: List<Step>) {
   source = article_of(page, steps)
   article = helpers.prose_of(source)
-  var doubtful = 0
+  var expected = List<(Char, Text?, Bool)>()
   for at, verdict in context.label(article, small_model()) {
-    word = article.words[at]
-    if word.scope is :doubtful(_) or (word.scope == :untagged and verdict.is_doubtful) {
-      doubtful += letter_count(article.written(word))
+    if article.words[at].scope != :untagged { continue }
+    code = if verdict.language == :maori { page.maori } else { page.english }
+    for letter in letters_of(article.written(article.words[at])) {
+      expected.push((letter, code, verdict.is_doubtful))
     }
   }
 
-  listed =
-    mark(source).doubts.sum(doubt => letter_count(doubt.excerpt.cut('[').1?.cut(']').0 else ""))
-  expect listed == doubtful
+  tagged = shown(mark(source).text).filter(each => each.is_new and each.is_letter())
+  expect tagged.map(each => (each.char, each.language, each.is_guess)) == expected
 }
 
-fn letter_count(text: Str) -> Int { text.bytes.count(byte => byte.is_letter()) }
+fn title_of(code: Str?) -> Str {
+  match code else "" {
+    "mi" | "mi-NZ" => "Māori"
+    "en" | "en-NZ" => "English"
+    else => "Another language"
+  }
+}
+
+test "the list has just the guesses, in order, each with its line" (page: Page, steps: List<Step>) {
+  marked = mark(article_of(page, steps))
+  var guessed = Deque<(Character, Int)>(), line = 1
+  for each in shown(marked.text) {
+    if each.char == '\n' { line += 1 }
+    if each.is_guess and each.is_letter() { guessed.push_back((each, line)) }
+  }
+
+  for entry in review.listing("a", marked.doubts).lines() {
+    letters = letters_of(entry.cut('[').1?.cut(']').0 else "")
+    expect not letters.is_empty()
+    for at, letter in letters {
+      (character, its_line) = guessed.pop_front() else panic("{entry} isn't a guess")
+      expect letter == character.char
+      expect entry.contains(": {title_of(character.language)}? ")
+      if at == 0 { expect entry.starts_with("a:{its_line}: ") }
+    }
+  }
+
+  expect guessed.is_empty()
+}
 
 // Scraps of markup and text, parted by bars.
 const scrap_list = "<|>|</|/>|<!--|-->|<?xml |?>|<![CDATA[|]]>|&|#|;|=|\"| |\n|'|@|.|://|1|"
