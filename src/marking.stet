@@ -1,12 +1,12 @@
 // Turns an article into the same article with language tags.
 import ./context { Verdict }
-import ./language { Language }
-import ./markup { Document }
+import ./markup
 import ./model { Model }
-import ./prose { Prose }
+import ./prose { Fragment, Prose }
 import ./review { Doubt }
-import ./spans
+import ./spans { Span }
 import ./splice { Insertion }
+import ./tags
 
 pub data Marked { text: Text, doubts: List<Doubt> }
 
@@ -31,18 +31,49 @@ fn read_back(output: Str) -> Prose {
 }
 
 fn new_tags(source: Str, model: Model) -> List<Insertion> {
-  document = markup.read(source)
-  article = prose.split(source, document)
-  verdicts = context.label(article, model)
-  var insertions = List<Insertion>()
-  for span in spans.plan(article.fragments, verdicts_to_tag(article, verdicts)) {
-    start = article.fragments[span.first].start
-    end = article.fragments[span.last].end
-    insertions.push(Insertion { at: start, tag: start_tag(document, span.verdict).into_bytes() })
-    insertions.push(Insertion { at: end, tag: "</span>".bytes })
+  // All that's added is a start tag and an end tag at the edges of each chosen span.
+  claim if succeeds {
+    document = markup.read(source)
+    article = prose.split(source, document)
+    tags.wraps(
+      result,
+      choose_spans(article, context.label(article, model)),
+      article.fragments,
+      document,
+    )
   }
 
-  insertions
+  document = markup.read(source)
+  article = prose.split(source, document)
+  tags.around(choose_spans(article, context.label(article, model)), article.fragments, document)
+}
+
+// `verdicts` has one for each word.
+fn choose_spans(article: Prose, verdicts: [Verdict]) -> List<Span> {
+  claim spans.are_in_order(result)
+  claim every span in result { fits(span, article, verdicts) }
+  claim every at, fragment in article.fragments {
+    if is_untagged(fragment, article) { spans.is_covered(at, result) }
+  }
+
+  spans.plan(article.fragments, verdicts_to_tag(article, verdicts))
+}
+
+spec fn is_untagged(fragment: Fragment, article: Prose) -> Bool {
+  article.words.get(fragment.word)?.scope == :untagged
+}
+
+// The span opens and closes directly inside one element, and holds no fence. Each word in it had no
+// language, and has the span's verdict.
+spec fn fits(span: Span, article: Prose, verdicts: [Verdict]) -> Bool {
+  fragments = article.fragments
+  span.first <= span.last < fragments.size
+    and fragments[span.first].parent == fragments[span.last].parent
+    and every at in span.first..span.last + 1 {
+      is_untagged(fragments[at], article)
+        and verdicts.get(fragments[at].word) == span.verdict
+        and fragments[at].zone == fragments[span.first].zone
+    }
 }
 
 // Returns the verdict for each fragment that has no language yet.
@@ -53,6 +84,12 @@ fn verdicts_to_tag(article: Prose, verdicts: [Verdict]) -> List<Verdict?> {
       == (article.words.get(fragment.word)?.scope is some(:tagged(_) | :doubtful(_)))
   }
 
+  claim every at, fragment in article.fragments {
+    if result[at] is some(verdict) {
+      is_untagged(fragment, article) and verdicts.get(fragment.word) == verdict
+    }
+  }
+
   article.fragments.map(fragment => {
     if article.words[fragment.word].scope == :untagged {
       some(verdicts[fragment.word])
@@ -60,25 +97,4 @@ fn verdicts_to_tag(article: Prose, verdicts: [Verdict]) -> List<Verdict?> {
       none
     }
   })
-}
-
-fn start_tag(document: Document, verdict: Verdict) -> Text {
-  code = code_for(document, verdict.language)
-  var tag = "<span lang=\"{code}\""
-  if document.is_xhtml { tag.add(" xml:lang=\"{code}\"") }
-  if verdict.is_doubtful { tag.add(" {markup.review_attribute}=\"\"") }
-  tag + ">"
-}
-
-const code_characters = ascii_set_where(c => c is 'a'..='z' | 'A'..='Z' | '0'..='9' | '-')
-
-// A plain "en" on a page in "en-NZ" would change the accent that it's read in.
-fn code_for(document: Document, language: Language) -> Text {
-  if document.page_tag is some(tag)
-      and Language.of_tag(tag) == language
-      and tag.bytes.all(byte => code_characters.has(byte)) {
-    return tag
-  }
-
-  language.code
 }

@@ -16,11 +16,11 @@ spec fn fits(span: Span, fragments: [Fragment], verdicts: [Verdict?]) -> Bool {
     }
 }
 
-spec fn are_in_order(spans: [Span]) -> Bool {
+pub spec fn are_in_order(spans: [Span]) -> Bool {
   every at in 1..spans.size { spans[at - 1].last < spans[at].first }
 }
 
-spec fn is_covered(at: Int, spans: [Span]) -> Bool {
+pub spec fn is_covered(at: Int, spans: [Span]) -> Bool {
   any span in spans { span.first <= at <= span.last }
 }
 
