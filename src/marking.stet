@@ -12,9 +12,21 @@ pub data Marked { text: Text, doubts: List<Doubt> }
 
 // Fails if the article's own tags don't nest.
 pub fn mark(source: Str, model: Model) -> Marked {
+  claim if markup.read(source) returns _ { succeeds }
+
   claim if succeeds {
     splice.without(result.text.bytes, new_tags(source, model), source.size) == some(source.bytes)
   }
+
+  // An article with no untagged word comes back as it was.
+  claim if succeeds and is_all_tagged(prose_in(source)) { result.text == source }
+
+  claim if succeeds {
+    result.doubts == review.find_doubts(result.text, prose_in(result.text))
+  }
+
+  // This holds because `read_back` checks it.
+  claim if succeeds { is_all_tagged(prose_in(result.text)) }
 
   output = splice.insert_all(source, new_tags(source, model))
   text = output.into_text() else panic("a tag goes between two characters")
@@ -22,10 +34,22 @@ pub fn mark(source: Str, model: Model) -> Marked {
   Marked { text, doubts }
 }
 
+// A second run changes nothing, and lists the same doubts, whatever its samples.
+pub proof fn second_run_adds_nothing(source: Str, model: Model, other_model: Model) {
+  claim if mark(source, model) returns once and mark(once.text, other_model) returns twice {
+    twice == once
+  }
+}
+
+fn prose_in(source: Str) -> Prose { prose.split(source, markup.read(source)) }
+
+spec fn is_all_tagged(article: Prose) -> Bool {
+  every word in article.words { word.scope != :untagged }
+}
+
 // Reads the output as a second run would, and stops the program if that run would have work to do.
 fn read_back(output: Str) -> Prose {
-  document = markup.read(output) catch _ { panic("new tags nest with the old ones") }
-  article = prose.split(output, document)
+  article = prose_in(output) catch _ { panic("new tags nest with the old ones") }
   if article.words.any(word => word.scope == :untagged) { panic("every word has been tagged") }
   article
 }
