@@ -22,3 +22,7 @@ test "a run is listed once, until its language or its passage changes" {
 test "a settled run isn't listed" {
   expect listed(`<i lang="mi">take</i> <i data-review>take</i>`) == ""
 }
+
+test "a guess at a third language is listed too" {
+  expect listed(`<i lang="fr" data-review>mare</i>`) == "a.html:1: Another language? [mare]\n"
+}
