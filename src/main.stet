@@ -10,6 +10,11 @@ import ./position { Position }
 import ./prose
 import ./review
 
+// Files change only through `write`, which saves all of a file or none of it.
+claim never uses files except [files.read, io.save_or_print]
+claim never uses io.save_or_print except [write]
+claim never uses write except [run]
+
 // Adds language tags to an HTML article that mixes Māori and English.
 data Options {
   article: cli.FileOrDash?,  // the article, or else standard input
@@ -118,6 +123,38 @@ fn write(path: Path?, text: Str) {
 }
 
 fn run(options: Options) {
+  // No file is written until it's known not to be one of the samples.
+  claim before write(path, _) {
+    if path is some(target) {
+      every sample in options.maori + options.english {
+        io.is_same_file(target, sample.path()) returned false
+      }
+    }
+  }
+
+  // All that's written is the whole tagged article and its list, each where it was asked for.
+  claim before write(path, text) {
+    any marking.mark(_, _) returned marked {
+      (path == options.out?.path() and text == marked.text)
+        or (options.review is some(list)
+          and path == list.path()
+          and review.listing(_, marked.doubts) returned text)
+    }
+  }
+
+  // A run that succeeds has written the article, and has saved or shown its list.
+  claim if succeeds {
+    any marking.mark(_, _) returned marked {
+      write(options.out?.path(), marked.text) returned _
+        and any review.listing(_, doubts) returned listing {
+          doubts == marked.doubts and match options.review {
+            some(list) => write(list.path(), listing) returned _
+            none => doubts.is_empty() or io.print_error(listing.trim_end()) called
+          }
+        }
+    }
+  }
+
   refuse_overwrites(options)
   model = train(options)
   name = options.article?.text() else "-"
