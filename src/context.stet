@@ -5,8 +5,8 @@
 // best labeling would cost with that word's language changed, and a small margin is a doubt.
 import ./elements { Gap }
 import ./language { Language }
-import ./model { Evidence, Model }
-import ./prose { Prose }
+import ./model { Evidence, Model, certain }
+import ./prose { Prose, Word }
 
 // The cost of changing language between two words, in the units of a lean.
 type Tie = Int where 0 <= it <= known_pair_tie
@@ -31,8 +31,41 @@ pub data Verdict { language: Language, is_doubtful: Bool }
 
 // Returns a verdict for each word. A word that already has a tag is there to sway its neighbors.
 pub fn label(article: Prose, model: Model) -> List<Verdict> {
+  claim result.size == article.words.size
+
+  // A word that both languages' samples have, with only spaces between it and two words of one
+  // language, gets that language.
+  claim every at in 1..article.words.size - 1 {
+    if is_shared(article.words[at], article, model)
+        and article.words[at].gap == :space
+        and article.words[at + 1].gap == :space
+        and result[at - 1].language == result[at + 1].language {
+      result[at].language == result[at - 1].language
+    }
+  }
+
+  // If it's alone in its passage, it's doubtful.
+  claim every at, word in article.words {
+    if is_shared(word, article, model)
+        and word.gap == :passage
+        and (article.words.get(at + 1)?.gap else :passage) == :passage {
+      result[at].is_doubtful
+    }
+  }
+
+  // A word that has a tag sways its neighbors toward that language, and never away from it.
+  claim every at, word in article.words {
+    if word.scope is :tagged(some(language)) { result[at].language == language }
+  }
+
   var clues = List<Clue>(), weighed = Map<Text, Evidence>(), previous = ""
-  for word in article.words {
+  for done, word in article.words {
+    invariant clues.size == done
+    invariant every at in 0..done { describes(clues[at], article.words[at], article, model) }
+    invariant every known, evidence in weighed {
+      if model.is_in_both(known) { evidence.familiarity == :shared }
+    }
+
     spelling = prose.spelling(article.written(word))
     evidence = match word.scope {
       :untagged | :doubtful(_) => weighed.get_or_insert_by(spelling, () => model.weigh(spelling))
@@ -49,6 +82,20 @@ pub fn label(article: Prose, model: Model) -> List<Verdict> {
   }
 
   settle(clues)
+}
+
+spec fn is_shared(word: Word, article: Prose, model: Model) -> Bool {
+  word.scope == :untagged
+    and word.start <= word.end <= article.text.size
+    and model.is_in_both(prose.spelling(article.written(word)))
+}
+
+spec fn describes(clue: Clue, word: Word, article: Prose, model: Model) -> Bool {
+  (not is_shared(word, article, model) or clue.evidence.familiarity == :shared)
+    and (word.scope != :tagged(:maori) or clue.evidence.lean == certain)
+    and (word.scope != :tagged(:english) or clue.evidence.lean == -certain)
+    and (word.gap != :space or clue.tie >= tie_across(:space))
+    and (word.gap != :passage or clue.tie == 0)
 }
 
 spec fn ties_around(clues: [Clue], at: Int) -> Int {

@@ -46,6 +46,15 @@ pub table is_verbatim(name: Str) -> Bool {
   else                                       => holds_raw_text(name)
 }
 
+// No word is found in raw text, and no span goes around anything that's left alone.
+claim every name: Text {
+  if holds_raw_text(name) { is_verbatim(name) }
+}
+
+claim every name: Text {
+  if is_verbatim(name) { role(name).is_fence }
+}
+
 // Whether HTML lets a writer leave out the element's end tag.
 pub table has_optional_end(name: Str) -> Bool {
   "html" or "head" or "body" or "p" or "li" or "dt" or "dd" => true

@@ -110,7 +110,13 @@ pub fn Model.knows_pair(self, first: Str, second: Str) -> Bool {
   @lessons.pairs.has((first, second))
 }
 
+pub spec fn Model.is_in_both(self, spelling: Str) -> Bool {
+  @lessons.maori.counts.has(spelling) and @lessons.english.counts.has(spelling)
+}
+
 pub fn Model.weigh(self, spelling: Str) -> Evidence {
+  claim if @is_in_both(spelling) { result.familiarity == :shared }
+
   maori = @lessons.maori
   english = @lessons.english
 
