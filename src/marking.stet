@@ -1,6 +1,6 @@
 // Turns an article into the same article with language tags.
 import ./context { Verdict }
-import ./markup
+import ./markup { Document }
 import ./model { Model }
 import ./prose { Fragment, Prose }
 import ./review { Doubt }
@@ -67,9 +67,20 @@ fn new_tags(source: Str, model: Model) -> List<Insertion> {
     )
   }
 
+  // No tag lands in a tag, a comment or a script, or in text that already has a language.
+  claim if succeeds {
+    every insertion in result { is_in_untagged_text(insertion.at, markup.read(source)) }
+  }
+
   document = markup.read(source)
   article = prose.split(source, document)
   tags.around(choose_spans(article, context.label(article, model)), article.fragments, document)
+}
+
+spec fn is_in_untagged_text(at: Int, document: Document) -> Bool {
+  any piece in document.pieces {
+    piece is :text(stretch) and stretch.scope == :untagged and stretch.start <= at <= stretch.end
+  }
 }
 
 // `verdicts` has one for each word.

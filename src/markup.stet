@@ -28,6 +28,19 @@ pub data Document {
   is_xhtml: Bool = false,
 }
 
+// No two stretches overlap, and they come in the source's order.
+pub spec fn are_in_order(pieces: [Piece]) -> Bool {
+  every at, piece in pieces {
+    if piece is :text(stretch) { end_by(pieces[..at], stretch.start) }
+  }
+}
+
+pub spec fn end_by(pieces: [Piece], limit: Int) -> Bool {
+  every piece in pieces {
+    if piece is :text(stretch) { stretch.end <= limit }
+  }
+}
+
 pub type Fault =
   | cut_off
   | not_xhtml(root: Text)
@@ -64,8 +77,11 @@ type Reader {
   open: List<Element> = [Element {}],
   document: Document = Document {},
 }
+  claim are_in_order(@document.pieces) and end_by(@document.pieces, @at)
 
 pub fn read(source: Str) -> Document {
+  claim if succeeds { are_in_order(result.pieces) }
+
   var reader = Reader { source }
   reader.open[0].is_xml = source.trim_prefix("\u{feff}").words().first() == "<?xml"
   while reader.at < source.size {

@@ -2,7 +2,7 @@
 import html
 import unicode
 import ./elements { Gap }
-import ./markup { Document, Scope, Stretch }
+import ./markup { Document, Piece, Scope, Stretch }
 
 // `start..end` is in the prose's text, and `gap` is what parts the word from the one before.
 pub data Word { start: Size, end: Size, gap: Gap, scope: Scope }
@@ -72,6 +72,8 @@ const reference_name =
   ascii_set_where(c => c is 'a'..='z' | 'A'..='Z' | '0'..='9' | '_' | '-' | '.')
 
 fn first_unit(text: Str) -> Unit {
+  claim 0 < result.size <= text.size
+
   (char, size) = text.bytes.decode_char(0) else panic("the text isn't empty")
   if char != '&' { return Unit { char, size } }
 
@@ -100,10 +102,56 @@ type Splitter {
   has_apostrophe: Bool = false,  // one that's part of the open word only if a letter follows
   last_blank: Checkpoint = Checkpoint {},
 }
+  claim every fragment in @prose.fragments { fragment.word < @prose.words.size }
+  claim every at, fragment in @prose.fragments {
+    every earlier in @prose.fragments[..at] { earlier.word <= fragment.word }
+  }
+
+spec fn scope_of(fragment: Fragment, article: Prose) -> Scope? {
+  article.words.get(fragment.word)?.scope
+}
+
+// The fragment is within the stretch, and has its element and its language.
+spec fn lies_in(fragment: Fragment, stretch: Stretch, article: Prose) -> Bool {
+  stretch.start <= fragment.start < fragment.end <= stretch.end
+    and fragment.parent == stretch.parent
+    and scope_of(fragment, article) == stretch.scope
+}
+
+// Each fragment is in one stretch of prose, so a tag at its edge can't be in any markup.
+pub spec fn is_placed(article: Prose, pieces: [Piece]) -> Bool {
+  every fragment in article.fragments {
+    any piece in pieces {
+      piece is :text(stretch) and lies_in(fragment, stretch, article)
+    }
+  }
+}
+
+spec fn is_kept(at: Int, article: Prose, before: Prose) -> Bool {
+  article.fragments.get(at) is some(fragment)
+    and before.fragments.get(at) == fragment
+    and scope_of(fragment, article) == scope_of(fragment, before)
+}
+
+spec fn adds_only_in(stretch: Stretch, article: Prose, before: Prose) -> Bool {
+  every at, fragment in article.fragments {
+    is_kept(at, article, before) or lies_in(fragment, stretch, article)
+  }
+}
+
+spec fn adds_none(article: Prose, before: Prose) -> Bool {
+  every at in 0..article.fragments.size { is_kept(at, article, before) }
+}
 
 pub fn split(source: Str, document: Document) -> Prose {
+  claim if markup.are_in_order(document.pieces) { is_placed(result, document.pieces) }
+
   var splitter = Splitter {}
-  for piece in document.pieces {
+  for done, piece in document.pieces {
+    invariant if markup.are_in_order(document.pieces) {
+      is_placed(splitter.prose, document.pieces[..done])
+    }
+
     match piece {
       :text(stretch) => splitter.add_stretch(source, stretch)
       :fence => splitter.zone += 1
@@ -120,12 +168,28 @@ pub fn split(source: Str, document: Document) -> Prose {
   splitter.prose
 }
 
+spec fn are_before(fragments: [Fragment], stretch: Stretch) -> Bool {
+  every fragment in fragments { fragment.start < stretch.start }
+}
+
 fn Splitter.add_stretch(edit self, source: Str, stretch: Stretch) {
+  claim if are_before(old @prose.fragments, stretch) { adds_only_in(stretch, @prose, old @prose) }
+
   // In `<i lang="mi">iwi</i>s`, the editor has said where the Māori ends.
   if @prose.words.last() is some(word) and word.scope != stretch.scope { @end_word() }
 
   var at = stretch.start
   while at < stretch.end {
+    invariant at >= stretch.start
+    invariant if @has_open_word and @prose.words.last() is some(word) {
+      word.scope == stretch.scope
+    }
+
+    invariant if are_before(old @prose.fragments, stretch) {
+      adds_only_in(stretch, @prose, old @prose)
+        and every fragment in @prose.fragments { fragment.start <= at }
+    }
+
     unit = first_unit(source[at..stretch.end])
     kind = kind_of(unit.char)
     match kind {
@@ -187,6 +251,8 @@ fn Splitter.add_punctuation(edit self, char: Char, gap: Gap) {
 }
 
 fn Splitter.add_blank(edit self) {
+  claim adds_none(@prose, old @prose) and not @has_open_word
+
   @end_word()
   if is_address(@prose.text[@last_blank.text_size..]) { @drop_words(@last_blank.word_count) }
 
@@ -197,6 +263,8 @@ fn Splitter.add_blank(edit self) {
 fn Splitter.loosen(edit self, gap: Gap) { @gap = @gap.or_looser(gap) }
 
 fn Splitter.end_word(edit self) {
+  claim adds_none(@prose, old @prose) and not @has_open_word
+
   if not @has_open_word { return }
 
   if @has_apostrophe { @loosen(:shift) }
@@ -210,6 +278,8 @@ fn Splitter.end_word(edit self) {
 
 // Takes back the words from `first` on, which turned out to be a number or an address.
 fn Splitter.drop_words(edit self, first: Size) {
+  claim adds_none(@prose, old @prose) and @has_open_word == old @has_open_word
+
   for word in @prose.words[first..] { @gap = @gap.or_looser(word.gap) }
   @loosen(:pause)
   @prose.words.truncate(first)
