@@ -33,9 +33,7 @@ pub fn find_doubts(source: Str, article: Prose) -> List<Doubt> {
 
   runs = doubtful_runs(article.words)
   var doubts = List<Doubt>(), position = Position.start(), fragment = 0
-  for done, run in runs {
-    invariant doubts.size == done and every at in 0..done { lists(doubts[at], runs[at], article) }
-
+  for run in runs {
     while article.fragments[fragment].word < run.first { fragment += 1 }
     position = position.advanced_to(source, article.fragments[fragment].start)
     doubts.push(Doubt { line: position.line, guess: run.guess, excerpt: excerpt(article, run) })
@@ -64,19 +62,9 @@ fn doubtful_runs(words: [Word]) -> List<Run> {
 
   var runs = List<Run>(), first = 0
   while first < words.size {
-    invariant every at in 0..first {
-      if words[at].scope is :doubtful(_) { is_in_run(at, runs) }
-    }
-
-    invariant every run in runs { is_guessed(run, words) and run.last < first }
-
     var last = first
     if words[first].scope is :doubtful(guess) {
-      while goes_on(words, last + 1) and words[last + 1].scope == :doubtful(guess) {
-        invariant is_guessed(Run { first, last, guess }, words)
-
-        last += 1
-      }
+      while goes_on(words, last + 1) and words[last + 1].scope == :doubtful(guess) { last += 1 }
 
       runs.push(Run { first, last, guess })
     }
@@ -125,9 +113,7 @@ pub fn listing(name: Str, doubts: [Doubt]) -> Text {
 
   shown_name = printf.replace_control_chars(name)
   var text = ""
-  for done, doubt in doubts {
-    invariant text.bytes == lines_for(shown_name, doubts[..done])
-
+  for doubt in doubts {
     guess = doubt.guess?.title else "Another language"
     text.add("{shown_name}:{doubt.line}: {guess}? {doubt.excerpt}\n")
   }

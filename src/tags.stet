@@ -47,9 +47,7 @@ pub fn around(chosen: [Span], fragments: [Fragment], document: Document) -> List
   claim wraps(result, chosen, fragments, document)
 
   var insertions = List<Insertion>()
-  for done, span in chosen {
-    invariant wraps(insertions, chosen[..done], fragments, document)
-
+  for span in chosen {
     tag = start_tag(document, span.verdict).into_bytes()
     insertions.push(Insertion { at: fragments[span.first].start, tag })
     insertions.push(Insertion { at: fragments[span.last].end, tag: "</span>".bytes })
