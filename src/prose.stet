@@ -1,4 +1,6 @@
 // Splits a document's prose into words, and remembers where each one is in the source.
+part proofs/prose
+
 import html
 import unicode
 import ./elements { Gap }
@@ -102,6 +104,7 @@ type Splitter {
   has_apostrophe: Bool = false,  // one that's part of the open word only if a letter follows
   last_blank: Checkpoint = Checkpoint {},
 }
+  // Fragments come in their words' order, so dropping the last words drops all of theirs.
   claim every fragment in @prose.fragments { fragment.word < @prose.words.size }
   claim every at, fragment in @prose.fragments {
     every earlier in @prose.fragments[..at] { earlier.word <= fragment.word }
@@ -127,22 +130,6 @@ pub spec fn is_placed(article: Prose, pieces: [Piece]) -> Bool {
   }
 }
 
-spec fn is_kept(at: Int, article: Prose, before: Prose) -> Bool {
-  article.fragments.get(at) is some(fragment)
-    and before.fragments.get(at) == fragment
-    and scope_of(fragment, article) == scope_of(fragment, before)
-}
-
-spec fn adds_only_in(stretch: Stretch, article: Prose, before: Prose) -> Bool {
-  every at, fragment in article.fragments {
-    is_kept(at, article, before) or lies_in(fragment, stretch, article)
-  }
-}
-
-spec fn adds_none(article: Prose, before: Prose) -> Bool {
-  every at in 0..article.fragments.size { is_kept(at, article, before) }
-}
-
 pub fn split(source: Str, document: Document) -> Prose {
   claim if markup.are_in_order(document.pieces) { is_placed(result, document.pieces) }
 
@@ -166,10 +153,6 @@ pub fn split(source: Str, document: Document) -> Prose {
 
   splitter.add_blank()
   splitter.prose
-}
-
-spec fn are_before(fragments: [Fragment], stretch: Stretch) -> Bool {
-  every fragment in fragments { fragment.start < stretch.start }
 }
 
 fn Splitter.add_stretch(edit self, source: Str, stretch: Stretch) {
