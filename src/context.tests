@@ -37,6 +37,27 @@ test "an existing tag sways its neighbors, whatever its words look like" {
   expect labeled(`<span lang="en">te</span> take <span lang="en">o</span>`) == "te take o"
 }
 
+test "a guess or a third language doesn't sway its neighbors as a tag does" {
+  expect labeled(`<span lang="mi" data-review>the</span> take`).ends_with(" take")
+  expect labeled(`<span lang="fr">le</span> take`).ends_with(labeled("take"))
+}
+
+test "an exact tie is guessed to be English" {
+  expect judge(Evidence { lean: 300, familiarity: :ordinary }, pull: -300)
+    == Verdict { language: :english, is_doubtful: true }
+}
+
+test "a shared spelling is sure only if its neighbors support its label" {
+  evidence = Evidence { lean: 500, familiarity: :shared }
+  expect [-80, 0, 80].map(pull => judge(evidence, pull).is_doubtful) == [true, true, false]
+}
+
+test "a space ties words more closely than a comma, even if they're a known pair" {
+  model = helpers.model_of("te take", "the take")
+  expect not label(prose_of("<span lang=mi>te</span> take"), model)[1].is_doubtful
+  expect label(prose_of("<span lang=mi>te</span>, take"), model)[1].is_doubtful
+}
+
 test "a shared spelling is doubtful by itself, or between the languages" {
   expect labeled("<p>Kia ora<h1>take</h1>Kia ora").contains("? KIA")
   expect labeled("whānau take photographs").lower_ascii().contains("take?")

@@ -17,5 +17,7 @@ pub fn Language.of_tag(tag: Str) -> Language? {
 
 expect Language.of_tag("mi") == :maori
 expect Language.of_tag("EN-nz") == :english
+expect ["mri", "mao"].all(tag => Language.of_tag(tag) == :maori)
+expect Language.of_tag("eng") == :english
 expect Language.of_tag("min") is none
 expect Language.of_tag("") is none

@@ -47,6 +47,13 @@ test "a doubt is listed on every run, until a speaker settles it" with scenarios
   })
 }
 
+test "the list names the file that has the tags" with scenarios {
+  with_tool(() => {
+    expect run_command("-m mi -e en -o out", input: "\n<dt>take")
+      == CommandResult { stderr: "out:2: Māori? [take]\n" }
+  })
+}
+
 test "the list never replaces the article, and the article waits for the list" with scenarios {
   with_tool(() => {
     expect run_command("-m mi -e en in -r in") == refusal(2, "in is the article")

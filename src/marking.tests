@@ -1,4 +1,4 @@
-import ./helpers { bracketed, demo_model }
+import ./helpers { bracketed, demo_model, prose_of }
 
 fn marked(source: Str) -> Text { bracketed(source, demo_model()) }
 
@@ -41,6 +41,12 @@ test "a run never holds an empty line" {
   expect marked("te whānau\n\nte hapū\nte iwi") == "[mi te whānau]\n\n[mi te hapū\nte iwi]"
 }
 
+test "a run never holds CDATA or a stray end tag, and no span lands in one" {
+  expect prose_of("<html xmlns>te<![CDATA[ the ]]>iwi</html>").fragments.map(each => each.zone)
+    == [1, 2]
+  expect marked("te whānau </br> te </>iwi") == "[mi te whānau] </br> [mi te </>iwi]"
+}
+
 test "existing tags are kept, even where the samples disagree" {
   expect marked(`the <i lang="en">whānau</i> and <i lang="mi">family</i> are here`)
     == `[en the] <i lang="en">whānau</i> [en and] <i lang="mi">family</i> [en are here]`
@@ -50,6 +56,7 @@ test "existing tags are kept, even where the samples disagree" {
 test "the page's own code is used for its language, unless it isn't one" {
   expect marked(`<html lang="en-NZ">the whānau`)
     == `<html lang="en-NZ"><span lang="en-NZ">the] [mi whānau]`
+  expect marked(`<html lang=" en-NZ ">the`) == `<html lang=" en-NZ "><span lang="en-NZ">the]`
   expect marked(`<html lang='en-"><b'>the`) == `<html lang='en-"><b'>[en the]`
 }
 

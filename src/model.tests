@@ -46,6 +46,14 @@ test "a pair is two words with only a space between" {
   expect not model.knows_pair("take", "he") and not model.knows_pair("take", "te")
 }
 
+test "a word that teaches nothing still parts its neighbors" {
+  expect not model_of("te", "the hapū take").knows_pair("the", "take")
+}
+
+test "a known word that ends in 's isn't taken for a possessive" {
+  expect model_of("he he he", "he's").weigh("he's").lean < 0
+}
+
 test "each language needs a word" {
   expect model_of("1840", "the") fails NoWords { language: :maori }
   expect model_of("te", "") fails NoWords { language: :english }

@@ -22,6 +22,19 @@ test "numbers, addresses and other scripts aren't words" {
   expect words_of("i te 1840 (https://a.nz/he) me@b.nz www.c.nz λόγος 中文 tau") == "i|te|tau"
 }
 
+test "an @ by itself doesn't make an address" {
+  expect words_of("@te.reo tātou@kāinga") == "te|reo|tātou|kāinga"
+}
+
+test "rarer spaces, hyphens, marks and letters are known" {
+  expect words_of("te\u{200b}reo Hawai\u{2bb}i a\u{20dd}b") == "te|reo|Hawai\u{2bb}i|a\u{20dd}b"
+  expect gaps_of("a\u{2010}b\u{2011}c' d") == [:passage, :space, :space, :shift]
+}
+
+test "a line with only a tag on it isn't empty" {
+  expect gaps_of("a\n<span>\nb</span>") == [:passage, :space]
+}
+
 test "a macron stays in its word however it's typed" {
   source = "whānau wha\u{304}nau wh&#257;nau WH&Amacr;&shy;NAU"
   expect fragments_of(source) == source.replace(" ", "|")
