@@ -39,5 +39,7 @@
   English sample.
 - An empty `lang=""` counts as a third language. `xml:lang` counts as `lang`, and wins over it.
 - HTML may leave out the end tags that its standard lets it, and have a stray `</p>` or `</br>`. A
-  page is XHTML if it has an XML declaration or `<html xmlns>`, and then needs every end tag.
-- The list of doubts replaces the `--review` file on every run, even when it's empty.
+  page is XHTML if it has an XML declaration or `<html xmlns>`, and then needs every end tag. Its
+  comments and scripts end where XML ends them, and nothing before its first tag is prose.
+- The list of doubts replaces the `--review` file on every run, even when it's empty. That file can't
+  be the article, even one that's read by `< FILE`, or the output.

@@ -42,24 +42,42 @@ with no italics or quotes, nothing says that "take" is Māori.
 
 ## What's proved, and what's tested
 
-Proved, for every input on which the command finishes:
-- Taking the new tags out of the tagged article gives back the original, byte for byte.
-- Each new span opens and closes directly inside one element, and overlaps no other new span. Every
-  untagged word gets one, and none holds a word that already has a language. This is about the words
-  and elements that were found. Finding them, and writing each span's tags in its place, are
-  only tested.
-- A shared spelling with only spaces between it and two words of one language gets that language.
-  One with no neighbors is doubtful. A word whose own evidence outweighs its ties to its neighbors
-  is never overruled. Working out the evidence and the ties from the text is only tested.
+The proofs cover every input on which the command finishes. They start from what the reader found:
+which bytes are text, and which element and language each piece of text has. That it reads HTML and
+XHTML rightly, and that every word in that text is found, are only tested.
 
-Checked on every run, before anything is written: the output's tags nest, and it has no untagged
-word left for a second run to tag.
+Proved:
+- **Only spans are added.** Taking them out gives back the original, byte for byte. Each is a start
+  tag and an end tag, at the edges of a run of words. The start tag has just those words' language
+  and, if they're doubtful, `data-review`. An article that the reader accepts is never refused.
+- **Spans fit the markup.** Each new tag lands in text that has no language yet. A span opens and
+  closes directly inside one element, and overlaps no other new span. Every untagged word gets one,
+  and none holds a word that already has a language. Keeping blocks, code and tooltips out of a span
+  is only tested.
+- **An article with no untagged word comes back as it was.** So, given the check below, a second run
+  gives the same article and the same doubts, whatever its samples.
+- **Neighbors settle a shared spelling.** An untagged word that was learned in both languages, with
+  only spaces between it and two words of one language, gets that language. Alone in its paragraph,
+  it's doubtful. A word whose own evidence outweighs its ties to its neighbors is never overruled.
+  Learning the words, weighing the evidence and telling what lies between two words are only tested.
+- **Every doubtful word of the output is listed,** in just one run, with its guess, and no other
+  word is. A run that succeeds has written the article, and saved or printed that list. That a new
+  `data-review` span reads back as doubtful, and the list's line numbers, are only tested.
+- **Only the whole article and its list are written,** each where you asked, and only after the
+  system has said that the file isn't one of the samples.
+
+Checked on every run, before anything is written: the new tags come in order and split no character,
+the output's tags nest, and it has no untagged word left for a second run to tag.
 
 Only tested:
-- On generated articles: existing languages hold, a second run gives the same article and the same
-  list, and every doubtful word is listed.
+- What each element means: which are left alone, which a span may hold, and which end another.
+- On generated HTML and XHTML, judged by the library's tokenizer: tags nest, existing languages
+  hold, every other word gets one, and the list has just the guesses, with their lines. These
+  articles have page defaults and guesses of their own, and leaving out end tags changes nothing.
+  No browser or XML parser has judged the output.
 - The labels and doubts match a search of every possible labeling.
 - On twelve lines of prose that aren't in the samples, at most 3% of the words are wrong, and each of
   those is listed. Accuracy on real dictionary articles hasn't been measured.
-- A crash or a failing disk leaves the old article or the whole new one, and no sample is overwritten.
-- A 7 MB article, and 100,000 nested tags. By hand, 50 MB took 6 seconds and 1.2 GB of memory.
+- A crash or a failing disk leaves the old article or the whole new one, and the list never replaces
+  the article.
+- A 7 MB article, and 100,000 nested tags. By hand, 50 MB took 6 seconds and up to 1.7 GB of memory.
