@@ -57,6 +57,7 @@ test "the list names the file that has the tags" with scenarios {
 test "the list never replaces the article, and the article waits for the list" with scenarios {
   with_tool(() => {
     expect run_command("-m mi -e en in -r in") == refusal(2, "in is the article")
+    expect run_command("-m mi -e en -r in", input: article) == refusal(2, "in is the article")
     expect run_command("-m mi -e en in -o new -r ./new") == refusal(2, "./new is also the output")
     expect run_command("-m mi -e en in -o in -r x/list")
       == refusal(3, `"x/list": no such file or folder`)

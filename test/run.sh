@@ -42,6 +42,17 @@ expect_exit 2 "$PROGRAM" -m mi -e en -r in < in
 expect_text err 'in is the article'
 diff expected in
 
+# Nor does it replace the file that the article is printed to.
+expect_exit 2 "$PROGRAM" -m mi -e en in -r out
+expect_text err 'out is also the output'
+
+ln -s new link-to-new
+expect_exit 2 "$PROGRAM" -m mi -e en in -o link-to-new -r new
+expect_text err 'new is also the output'
+
+# A pipe has no name to compare, as with the shell's `-o >(command)`.
+"$PROGRAM" -m mi -e en in -o /dev/fd/3 3>&1 | diff expected -
+
 echo 'an old list' > list
 expect_exit 0 "$PROGRAM" -m mi -e en -r list < in
 diff expected out
