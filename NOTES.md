@@ -42,4 +42,5 @@
   page is XHTML if it has an XML declaration or `<html xmlns>`, and then needs every end tag. Its
   comments and scripts end where XML ends them, and nothing before its first tag is prose.
 - The list of doubts replaces the `--review` file on every run, even when it's empty. That file can't
-  be the article, even one that's read by `< FILE`, or the output.
+  be the output, the article or an exact copy of the article. If it's a new file that turns out to
+  be the output too, the run fails and leaves the list there.

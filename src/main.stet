@@ -44,21 +44,6 @@ data Failure { trouble: Trouble, message: Text }
 
 fn unusable(error: io.Error) -> Failure { Failure { trouble: :bad_files, message: "{error}" } }
 
-fn read_article(options: Options) -> List<u8> {
-  path = options.article?.path()
-
-  // An article that comes by `< FILE` has no name, so `refuse_overwrites` can't protect it.
-  if path is none and options.review is some(list) and io.open_stdin() is some(input) {
-    if io.stat(list.path()) is some(stat) and stat.is_same_file(input.stat()) {
-      fail Failure { trouble: :bad_files, message: "{list.text()} is the article" }
-    }
-
-    return input.read_all()
-  }
-
-  io.reader_or_stdin(path).read_all()
-}
-
 fn decode(take bytes: List<u8>, name: Str) -> Text {
   // UTF-16 can pass for UTF-8, but for its zero bytes.
   is_text = not bytes.has(0)
@@ -89,31 +74,44 @@ fn train(options: Options) -> Model {
   }
 }
 
-fn refuse_overwrites(options: Options) {
-  for sample in options.maori + options.english {
-    refuse_same(options.out, sample, "one of the samples")
-    refuse_same(options.review, sample, "one of the samples")
-  }
-
-  if options.article?.file() is some(article) {
-    refuse_same(options.review, article, "the article")
-  }
-
-  if options.out is some(out) { refuse_same(options.review, out, "also the output") }
+fn clash(file: cli.File, description: Str) -> Failure {
+  Failure { trouble: :bad_files, message: "{file.text()} is {description}" }
 }
 
-fn refuse_same(target: cli.File?, other: cli.File, description: Str) {
+fn refuse_overwrites(options: Options) {
+  for sample in options.maori + options.english {
+    refuse_same(options.out, sample.path(), "one of the samples")
+    refuse_same(options.review, sample.path(), "one of the samples")
+  }
+
+  if options.article?.path() is some(article) {
+    refuse_same(options.review, article, "the article")
+  }
+}
+
+fn refuse_same(target: cli.File?, other: Path, description: Str) {
   file = target else return
+  is_same = io.is_same_file(file.path(), other) catch e { fail unusable(e) }
+  if is_same { fail clash(file, description) }
+}
 
-  // `is_within` also compares names that don't exist yet.
-  is_same = (io.is_same_file(file.path(), other.path())
-      or io.is_within(file.path(), other.path())) catch e {
-    fail unusable(e)
-  }
+// It's none for a terminal or a pipe, where a write replaces nothing.
+fn saved_size(file: cli.File) -> Int? {
+  stat = try (io.stat(file.path()) catch e { fail unusable(e) })
+  if stat.kind == :file { stat.size } else { none }
+}
 
-  if is_same {
-    fail Failure { trouble: :bad_files, message: "{file.text()} is {description}" }
-  }
+// An article that comes by standard input has no name, so it's known by its contents.
+fn refuse_if_article(list: cli.File, source: Str) {
+  if source.is_empty() or saved_size(list) != source.size { return }
+
+  contents = io.read(list.path()) catch e { fail unusable(e) }
+  if contents == source.bytes { fail clash(list, "the article") }
+}
+
+fn refuse_if_output(list: cli.File, out: cli.File?) {
+  output: Path = out?.path() else "/dev/stdout"
+  if saved_size(list) is not none { refuse_same(list, output, "also the output") }
 }
 
 fn write(path: Path?, text: Str) {
@@ -158,13 +156,21 @@ fn run(options: Options) {
   refuse_overwrites(options)
   model = train(options)
   name = options.article?.text() else "-"
-  bytes = read_article(options) catch io.Error(e) { fail unusable(e) }
+  bytes = io.reader_or_stdin(options.article?.path()).read_all() catch e { fail unusable(e) }
   source = decode(bytes, name)
   marked = marking.mark(source, model) catch e { fail locate(e, name, source) }
   listing = review.listing(options.out?.text() else name, marked.doubts)
 
   // The article is saved last, so that it's unchanged if anything else fails.
-  if options.review is some(file) { write(file.path(), listing) }
+  if options.review is some(list) {
+    refuse_if_article(list, source)
+    refuse_if_output(list, options.out)
+    write(list.path(), listing)
+
+    // Two names for a new file can't be compared until it exists.
+    refuse_if_output(list, options.out)
+  }
+
   write(options.out?.path(), marked.text)
   if options.review is none and not listing.is_empty() { io.print_error(listing.trim_end()) }
 }
