@@ -60,6 +60,10 @@ diff /dev/null list
 cat in | expect_exit 0 "$PROGRAM" -m mi -e en -r list
 diff expected out
 
+# A list that can't be shown is lost output, like any other.
+echo '<h1>take</h1>' > doubtful
+expect_exit 3 sh -c '"$PROGRAM" -m mi -e en doubtful -o tagged 2> /dev/full'
+
 expect_exit 2 "$PROGRAM" -m mi -e en missing
 expect_text err 'no such file or folder'
 
