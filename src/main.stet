@@ -147,7 +147,7 @@ fn run(options: Options) {
         and any review.listing(_, doubts) returned listing {
           doubts == marked.doubts and match options.review {
             some(list) => write(list.path(), listing) returned _
-            none => doubts.is_empty() or io.print_error(listing.trim_end()) called
+            none => doubts.is_empty() or Stderr.write(listing) returned :done
           }
         }
     }
