@@ -161,7 +161,7 @@ fn run(options: Options) {
   marked = marking.mark(source, model) catch e { fail locate(e, name, source) }
   listing = review.listing(options.out?.text() else name, marked.doubts)
 
-  // The article is saved last, so that it's unchanged if anything else fails.
+  // The list is saved first, so that the article is unchanged if that fails.
   if options.review is some(list) {
     refuse_if_article(list, source)
     refuse_if_output(list, options.out)
@@ -172,7 +172,9 @@ fn run(options: Options) {
   }
 
   write(options.out?.path(), marked.text)
-  if options.review is none and not listing.is_empty() { io.print_error(listing.trim_end()) }
+  if options.review is none and not listing.is_empty() and Stderr.write(listing) is not :done {
+    fail Failure { trouble: :not_written, message: "the list of doubts couldn't be shown" }
+  }
 }
 
 fn main() -> u8 {

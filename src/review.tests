@@ -26,3 +26,10 @@ test "a settled run isn't listed" {
 test "a guess at a third language is listed too" {
   expect listed(`<i lang="fr" data-review>mare</i>`) == "a.html:1: Another language? [mare]\n"
 }
+
+test "nothing in an article or its name can send a command to the terminal" {
+  source = "a\u{1b}[2J&#27;\u{9b}\u{202e} <i lang=mi data-review>take</i>"
+  shown = listing("a\u{1b}", find_doubts(source, prose_of(source)))
+  expect shown.contains("[take]")
+    and not shown.trim_end().chars.any(char => char.is_unsafe_to_print())
+}
