@@ -96,6 +96,23 @@ test "in XHTML, a comment or a script ends where XML ends it" {
   expect outline("<!-->a<script><![CDATA[</script>b") == "a|b"
 }
 
+test "in XHTML, an element's name may begin with a macron" {
+  expect outline(`<html xmlns>a<āhua xml:lang="mi">b</āhua>c<_d/>e</html>`) == "a|mi:b|c|e"
+  expect read(`<?xml version="1.0"?><āhua/>`) fails Malformed { fault: :not_xhtml("āhua"), .. }
+  expect outline("<html xmlns>1 < 2 <£3</html>") == "1 < 2 <£3"
+}
+
+test "XML's rules hold around an XHTML page too" {
+  expect outline("<html xmlns>a</html><?b > c ?>") == "a"
+  expect outline(`<!DOCTYPE html [<!ENTITY a "<br/><br/>b">]><html xmlns>c</html>`) == "c"
+  expect outline(`<?xml version="1.0"?><!DOCTYPE html [<!ENTITY a "<i>b</i>">]><html>c</html>`)
+    == "c"
+}
+
+test "in XHTML, a script's end isn't hidden by the start of another in its CDATA" {
+  expect outline("<html xmlns><script><![CDATA[ <!-- <script> ]]></script>a</html>") == "a"
+}
+
 test "harmless stray end tags are passed over" {
   expect outline(`<p lang=mi>a<ul><li>b</ul></p>c</br>d</body>`) == "mi:a|b|c|d"
 }
