@@ -1,0 +1,104 @@
+// Builds well-formed XHTML from the markup on which XML and HTML differ. Each page is built along
+// with its answer, so no reader has to judge it.
+import ./helpers { model_of }
+import ./marking
+
+table Scrap   | source: Str {
+  word        | "the "
+  tag_end     | ">"
+  arrow       | "->"
+  start_tag   | "<b>"
+  end_tag     | "</b>"
+  empty_tag   | "<br/>"
+  page        | "<html xmlns='x'>"
+  script      | "<script>"
+  script_end  | "</script>"
+  comment     | "<!--"
+  comment_end | "-->"
+  instruction | "<?"
+  subset_end  | "]>"
+  quote       | "\""
+  apostrophe  | "'"
+}
+
+// Puts the scraps between two marks, less any that would end it early.
+fn enclosed(opener: Str, scraps: [Scrap], closer: Str, forbidden: Str) -> Text {
+  kept = scraps.map(scrap => scrap.source).filter(source => not source.contains(forbidden))
+  "{opener}{kept.join("")} {closer}"
+}
+
+// What may stand anywhere.
+type Aside = comment(List<Scrap>) | instruction(List<Scrap>)
+
+fn Aside.source(self) -> Text {
+  match self {
+    :comment(scraps) => enclosed("<!--", scraps, "-->", forbidden: "--")
+    :instruction(scraps) => enclosed("<?note a", scraps, "?>", forbidden: "?")
+  }
+}
+
+type Declaration = aside(Aside) | in_quotes(List<Scrap>) | in_apostrophes(List<Scrap>)
+
+fn Declaration.source(self) -> Text {
+  match self {
+    :aside(aside) => aside.source()
+    :in_quotes(scraps) => enclosed(`<!ENTITY a "`, scraps, `">`, forbidden: `"`)
+    :in_apostrophes(scraps) => enclosed("<!ENTITY b '", scraps, "'>", forbidden: "'")
+  }
+}
+
+table Name   | source: Str {
+  plain      | "kupu"
+  macron     | "āhua"
+  underscore | "_kupu"
+  other      | "語"
+}
+
+type Content =
+  | aside(Aside)
+  | cdata(List<Scrap>)
+  | script(List<Scrap>)
+  | style(Aside)
+  | empty(Name)
+  | tagged(Name)
+  | untagged(Name)
+
+// `word` stands wherever there's a word to tag.
+fn Content.source(self, word: Str) -> Text {
+  match self {
+    :aside(aside) => aside.source()
+    :cdata(scraps) => enclosed("<![CDATA[", scraps, "]]>", forbidden: "]]")
+    :script(scraps) => enclosed("<script><![CDATA[", scraps, "]]></script>", forbidden: "]]")
+    :style(aside) => "<style>{aside.source()}</style>"
+    :empty(name) => "<{name.source} class='the'/>"
+    :tagged(name) => "<{name.source} xml:lang='en'>te</{name.source}>"
+    :untagged(name) => "<{name.source}>{word}</{name.source}>"
+  }
+}
+
+data Page {
+  has_declaration: Bool,
+  before: List<Aside>,
+  doctype: List<Declaration>?,
+  body: List<Content>,
+  after: List<Aside>,
+}
+
+fn Page.source(self, word: Str) -> Text {
+  var text = if @has_declaration { "<?xml version='1.0'?>\n" } else { "" }
+  for aside in @before { text.add(aside.source() + "\n") }
+  if @doctype is some(declarations) {
+    text.add("<!DOCTYPE html SYSTEM 'a>b' [{declarations.map(each => each.source()).join("")}]>")
+  }
+
+  text.add("<html xmlns='http://www.w3.org/1999/xhtml'>")
+  for content in @body { text.add("{content.source(word)}<p>{word}</p>") }
+  text.add("</html>")
+  for aside in @after { text.add(aside.source()) }
+  text
+}
+
+test "well-formed XHTML is accepted, and just its untagged words are tagged" (page: Page) {
+  marked = marking.mark(page.source("whānau"), model_of("te whānau", "the family"))
+  expect marked.text == page.source(`<span lang="mi" xml:lang="mi">whānau</span>`)
+}
