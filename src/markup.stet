@@ -6,6 +6,7 @@ import html
 import html/scan
 import ./elements { Role }
 import ./language { Language }
+import ./xml_syntax { Section }
 
 // What the existing tags say about some text.
 pub type Scope =
@@ -83,9 +84,12 @@ pub fn read(source: Str) -> Document {
   claim if succeeds { are_in_order(result.pieces) }
 
   var reader = Reader { source }
-  reader.open[0].is_xml = source.trim_prefix("\u{feff}").words().first() == "<?xml"
+  reader.open[0].is_xml = xml_syntax.has_declaration(source)
+  root = xml_syntax.prolog_end(source)
+  if reader.is_xml_page() or is_xhtml_tag_at(source, root) { reader.at = root }
+
   while reader.at < source.size {
-    match scan.markup_at(source, reader.at) {
+    match reader.markup_at(reader.at) {
       :text => reader.read_text()
       :start_tag => reader.read_start_tag()
       :end_tag => reader.read_end_tag()
@@ -101,12 +105,44 @@ pub fn read(source: Str) -> Document {
   reader.document
 }
 
+fn is_xhtml_tag_at(source: Str, at: Size) -> Bool {
+  if not source[at..].starts_with("<") { return false }
+
+  var ahead = Reader { source, at }
+  tag = ahead.read_tag("<") catch _ { return false }
+  declares_xhtml(tag)
+}
+
+fn declares_xhtml(tag: html.Tag) -> Bool { tag.name == "html" and tag.get("xmlns") is not none }
+
 fn Reader.innermost(self) -> read Element { @open[@open.size - 1] }
 
 fn Reader.is_outside_xml_root(self) -> Bool { @open.size == 1 and @innermost().is_xml }
 
+fn Reader.is_xml_page(self) -> Bool { @open[0].is_xml or @document.is_xhtml }
+
+fn Reader.markup_at(self, at: Size) -> scan.Markup {
+  if @is_xml_page() and @source[at] == '<' {
+    if xml_syntax.is_name_at(@source, at + 1) { return :start_tag }
+    if @source.get(at + 1) == '/' and xml_syntax.is_name_at(@source, at + 2) { return :end_tag }
+  }
+
+  scan.markup_at(@source, at)
+}
+
+// Returns where the text at the current position ends.
+fn Reader.text_end(self) -> Size {
+  claim result > @at
+
+  var end = @at
+  loop {
+    end += 1 + @source.bytes[end + 1..].find_or_end('<')
+    if end == @source.size or @markup_at(end) != :text { return end }
+  }
+}
+
 fn Reader.read_text(edit self) {
-  end = scan.text_end(@source, @at)
+  end = @text_end()
   if @innermost().name == "head" and not @innermost().is_xml and not @source[@at..end].is_blank() {
     _ = @open.pop()  // Words begin the body, even if the page never says so.
   }
@@ -121,43 +157,37 @@ fn Reader.read_text(edit self) {
 }
 
 fn Reader.read_comment(edit self) {
-  if @innermost().is_xml and @source[@at..].starts_with("<![CDATA[") {
+  is_xml = @innermost().is_xml or @is_xml_page()
+  if is_xml and Section.at_start_of(@source[@at..]) == :cdata {
     @document.pieces.push(:tag(:object))
   }
 
-  if not (@innermost().is_xml and @skip_xml_section()) { @at = scan.comment(@source, @at).end }
+  if not (is_xml and @skip_xml_section()) { @at = scan.comment(@source, @at).end }
 }
 
 // Moves past a comment, CDATA or processing instruction. Returns false if none begins here.
 fn Reader.skip_xml_section(edit self) -> Bool {
-  rest = @source[@at..]
-  if rest.starts_with("<!--") {
-    @skip_between("<!--", "-->")
-  } else if rest.starts_with("<![CDATA[") {
-    @skip_between("<![CDATA[", "]]>")
-  } else if rest.starts_with("<?") {
-    @skip_between("<?", "?>")
-  } else {
-    return false
-  }
-
+  section = Section.at_start_of(@source[@at..]) else return false
+  size = section.size_in(@source[@at..]) else fail Malformed { at: @at, fault: :cut_off }
+  @at += size
   true
-}
-
-fn Reader.skip_between(edit self, opener: Str, closer: Str) {
-  start = @at + opener.size
-  size = @source[start..].find_bytes(closer) else fail Malformed { at: @at, fault: :cut_off }
-  @at = start + size + closer.size
 }
 
 // Moves to the end tag of a script or other raw text. In XML, one inside CDATA or a comment doesn't
 // count.
 fn Reader.skip_raw_text(edit self, name: Str) {
-  var end = scan.raw_text_end(@source, @at, name)
-  while @innermost().is_xml and @source[@at..end].find('<') is some(offset) {
+  if not @innermost().is_xml {
+    @at = scan.raw_text_end(@source, @at, name)
+    return
+  }
+
+  var end = scan.end_tag_start(@source, @at, name, is_script: false)
+  while @source[@at..end].find('<') is some(offset) {
     @at += offset
     if not @skip_xml_section() { @at += 1 }
-    if @at > end { end = scan.raw_text_end(@source, @at, name) }
+    if @at > end {
+      end = scan.end_tag_start(@source, @at, name, is_script: false)
+    }
   }
 
   @at = end
@@ -193,11 +223,8 @@ fn Reader.read_start_tag(edit self) {
     @open.truncate(depth)
   }
 
-  if tag.name == "html" and (@innermost().is_xml or tag.get("xmlns") is not none) {
+  if declares_xhtml(tag) or (tag.name == "html" and @innermost().is_xml) {
     @document.is_xhtml = true
-
-    // What looked like text before the first tag was the rest of a doctype with declarations in it.
-    if @document.pieces.all(piece => piece is :text(_)) { @document.pieces.clear() }
   }
 
   @document.pieces.push(:tag(elements.role(tag.name)))
