@@ -113,6 +113,15 @@ test "in XHTML, a script's end isn't hidden by the start of another in its CDATA
   expect outline("<html xmlns><script><![CDATA[ <!-- <script> ]]></script>a</html>") == "a"
 }
 
+test "in XHTML, an element that should be empty is refused if it isn't" {
+  name = each("br", "img", "source", "link")
+  expect outline("<html xmlns>a<{name}>\n</{name}>b<{name}>c</html>") == "a|\n|b|c"
+  for contents in ["a", "<b>a</b>", "a<{name}/>", "a<hr>"] {
+    source = "<html xmlns><{name} xml:lang='mi'>{contents}</{name}></html>"
+    expect read(source) fails Malformed { .. }
+  }
+}
+
 test "harmless stray end tags are passed over" {
   expect outline(`<p lang=mi>a<ul><li>b</ul></p>c</br>d</body>`) == "mi:a|b|c|d"
 }
