@@ -1,7 +1,9 @@
 // Builds well-formed XHTML from the markup on which XML and HTML differ. Each page is built along
 // with its answer, so no reader has to judge it.
+import html
 import ./helpers { model_of }
 import ./marking
+import ./markup
 
 table Scrap   | source: Str {
   word        | "the "
@@ -101,4 +103,23 @@ fn Page.source(self, word: Str) -> Text {
 test "well-formed XHTML is accepted, and just its untagged words are tagged" (page: Page) {
   marked = marking.mark(page.source("whānau"), model_of("te whānau", "the family"))
   expect marked.text == page.source(`<span lang="mi" xml:lang="mi">whānau</span>`)
+}
+
+const html_names = """
+  a area b base body br button caption code col dd div dl embed h1 head hr html iframe img input li
+  link math meta object option p param plaintext script source span svg table td title tr track wbr
+  """
+
+test "whatever an element's name, its language holds or the page is refused" {
+  for name in html_names.words() {
+    element = "<{name} xml:lang='fr'>te whānau</{name}>"
+    source = "<html xmlns='x'><div>te {element} te</div></html>"
+    if html.is_void(name) {
+      expect markup.read(source) fails markup.Malformed { .. }
+    } else {
+      span = `<span lang="mi" xml:lang="mi">te</span>`
+      expect marking.mark(source, model_of("te te te", "the family")).text
+        == "<html xmlns='x'><div>{span} {element} {span}</div></html>"
+    }
+  }
 }
