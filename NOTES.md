@@ -40,7 +40,8 @@
 - An empty `lang=""` counts as a third language. `xml:lang` counts as `lang`, and wins over it.
 - HTML may leave out the end tags that its standard lets it, and have a stray `</p>` or `</br>`. A
   page is XHTML if it has an XML declaration or `<html xmlns>`, and then needs every end tag. Its
-  doctype, comments and scripts end where XML ends them, and `<ā>` in it is a tag.
+  doctype, comments and scripts end where XML ends them, and `<ā>` in it is a tag. It's refused if
+  it has anything inside an element that should be empty, such as `<br>` or `<source>`.
 - The list of doubts replaces the `--review` file on every run, even when it's empty. That file can't
   be the output, the article or an exact copy of the article. If it's a new file that turns out to
   be the output too, the run fails and leaves the list there.

@@ -47,6 +47,7 @@ pub type Fault =
   | not_xhtml(root: Text)
   | never_closed(Text)
   | never_opened(Text)
+  | not_empty(Text)
   | crossed(closing: Text, open: Text)
 
 pub data Malformed { at: Size, fault: Fault }
@@ -57,6 +58,7 @@ pub fn Fault.message(self) -> Text {
     :not_xhtml(root) => "the only XML that can be tagged is XHTML, but this begins with <{root}>"
     :never_closed(name) => "<{name}> is never closed"
     :never_opened(name) => "</{name}> closes nothing"
+    :not_empty(name) => "</{name}> can only come straight after <{name}>"
     :crossed(closing, open) => "</{closing}> comes while <{open}> is still open"
   }
 }
@@ -77,6 +79,7 @@ type Reader {
   at: Size = 0,
   open: List<Element> = [Element {}],
   document: Document = Document {},
+  last_void: (Text, Size)? = none,  // the last tag such as <br>, with no slash, and where it ended
 }
   claim are_in_order(@document.pieces) and end_by(@document.pieces, @at)
 
@@ -236,6 +239,7 @@ fn Reader.read_start_tag(edit self) {
 
   is_xml =
     @innermost().is_xml or tag.name is "svg" | "math" or (tag.name == "html" and @document.is_xhtml)
+  if html.is_void(tag.name) and not tag.is_self_closing { @last_void = (tag.name, @at) }
   if html.is_void(tag.name) or (tag.is_self_closing and is_xml) { return }
 
   is_verbatim = @innermost().is_verbatim or elements.is_verbatim(without_prefix(tag.name))
@@ -275,6 +279,12 @@ fn Reader.find_implied_end(self, ends: fn(Str) -> Bool) -> Int? {
 fn Reader.read_end_tag(edit self) {
   start = @at
   name = @read_tag("</").name
+
+  // XML would put whatever lies between <br> and </br> inside the element.
+  if html.is_void(name) and @is_xml_page() and not @follows_void(name, start) {
+    fail Malformed { at: start, fault: :not_empty(name) }
+  }
+
   role = elements.role(name)
   @document.pieces.push(:tag(role))
 
@@ -292,6 +302,10 @@ fn Reader.read_end_tag(edit self) {
   } else {
     fail Malformed { at: start, fault: :never_opened(name) }
   }
+}
+
+fn Reader.follows_void(self, name: Str, at: Size) -> Bool {
+  @last_void is some((void, end)) and void == name and @source[end..at].is_blank()
 }
 
 // Whether an end tag that matches nothing can be passed over, as in `<p><ul>…</ul></p>` or `</br>`.

@@ -118,7 +118,7 @@ test "in XHTML, an element that should be empty is refused if it isn't" {
   expect outline("<html xmlns>a<{name}>\n</{name}>b<{name}>c</html>") == "a|\n|b|c"
   for contents in ["a", "<b>a</b>", "a<{name}/>", "a<hr>"] {
     source = "<html xmlns><{name} xml:lang='mi'>{contents}</{name}></html>"
-    expect read(source) fails Malformed { .. }
+    expect read(source) fails Malformed { fault: :not_empty(_), .. }
   }
 }
 
