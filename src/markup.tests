@@ -48,6 +48,13 @@ test "a language ends where an end tag was left out" {
   expect outline(`<img lang=mi>a`) == "a"
 }
 
+test "a language goes on after </body> and </html>, as it does in a browser" {
+  expect outline(`<html lang=fr><body>a</body></html>b`) == "other:a|other:b"
+  expect outline(`<html><body><p lang=mi>a</body>b<p>c</html>`) == "mi:a|mi:b|c"
+  expect outline(`<html lang=fr><body>a</body></html><html lang=en>b`) == "other:a|b"
+  expect read("<body><b>a</body>") fails Malformed { fault: :crossed("body", "b"), .. }
+}
+
 test "what isn't prose is left out" {
   expect outline(`<!DOCTYPE html><title>a <b></title><!-- <i> b -->c`) == "c"
   expect outline(`<script>if (a<b) "</p>"</script><code>a<b>b</b></code>c`) == "c"
