@@ -106,6 +106,25 @@ test "end tags that are left out change nothing" (page: Page, steps: List<Step>)
   expect mark(abbreviated(source)) == marking.Marked { ..in_full, text: abbreviated(in_full.text) }
 }
 
+fn scopes_in(source: Str) -> List<markup.Scope> {
+  helpers.prose_of(source).words.map(word => word.scope)
+}
+
+// A browser passes over these end tags.
+test "</body> and </html> end no language in HTML" (
+  page: Page,
+  steps: List<Step>,
+  footer: List<Step>,
+) {
+  if page.is_xhtml { return }
+
+  paragraph = each("", "<p lang='mi'>")
+  body = abbreviated(article_of(page, steps)) + " " + paragraph
+  rest = " te " + article_of(:fragment, footer)
+  expect scopes_in(body + each("</body>", "</html>", "</body></html>") + rest)
+    == scopes_in(body + rest)
+}
+
 test "a second run adds nothing and lists the same doubts, with any samples" (
   page: Page,
   steps: List<Step>,
