@@ -294,7 +294,8 @@ fn Reader.read_end_tag(edit self) {
   ) else panic("the document itself is always open")
   blocker = @open[depth]
   if blocker.name == name {
-    @open.truncate(depth)
+    // A browser puts what follows </body> or </html> in the elements that were open before it.
+    if blocker.is_xml or name is not "body" | "html" { @open.truncate(depth) }
   } else if is_harmless_stray(name, blocker) {
     @document.pieces.push(:fence)
   } else if @open.any(element => element.name == name) {
