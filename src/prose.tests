@@ -22,6 +22,16 @@ test "numbers, addresses and other scripts aren't words" {
   expect words_of("i te 1840 (https://a.nz/he) me@b.nz www.c.nz λόγος 中文 tau") == "i|te|tau"
 }
 
+test "a word that touches an address is still a word" {
+  expect words_of("whānau—https://a.nz—te") == "whānau|te"
+  expect words_of("īmēra:<a>kupu@reo.nz</a> kuia(www.a.nz)") == "īmēra|kuia"
+}
+
+test "an address may be in capitals, and a word that only resembles one isn't one" {
+  expect words_of("WWW.EXAMPLE.NZ te") == "te"
+  expect words_of("Awww. Hui@kāinga. www.") == "Awww|Hui|kāinga|www"
+}
+
 test "an @ by itself doesn't make an address" {
   expect words_of("@te.reo tātou@kāinga") == "te|reo|tātou|kāinga"
 }

@@ -19,6 +19,10 @@ test "a run is listed once, until its language or its passage changes" {
     == "a.html:1: Māori? [he]\na.html:1: Māori? [me]\n"
 }
 
+test "a doubt that touches an address is listed" {
+  expect listed(`<i lang="mi" data-review>take</i>—www.a.nz`) == "a.html:1: Māori? [take]\n"
+}
+
 test "a settled run isn't listed" {
   expect listed(`<i lang="mi">take</i> <i data-review>take</i>`) == ""
 }
