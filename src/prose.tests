@@ -32,6 +32,25 @@ test "an address may be in capitals, and a word that only resembles one isn't on
   expect words_of("Awww. Hui@kāinga. www.") == "Awww|Hui|kāinga|www"
 }
 
+const addresses = """
+  https://a.nz/te_reo?he=1,2#take HTTP://A.NZ www.māori.nz/(te) WWW.A.NZ te.reo+1@māori.nz
+  mailto:kupu@a.nz
+  """
+
+test "an address hides its own words and no others, however it's set off" {
+  for address in addresses.words() {
+    for word in ["whānau", "Awww", "don’t"] {
+      for before in [" ", "—", "–", "…", ":", ",", "/", "(", "[", "\"", "“", "&lt;", ". ", "<br>"] {
+        for after in [" ", "—", "…", "\"", "”", "&gt;", ". ", "), ", "<br>"] {
+          source = "{word}{before}<a>{address}</a>{after}{word}"
+          expect words_of(source) == "{word}|{word}"
+          expect words_of("{source}{before}{address}") == "{word}|{word}"
+        }
+      }
+    }
+  }
+}
+
 test "an @ by itself doesn't make an address" {
   expect words_of("@te.reo tātou@kāinga") == "te|reo|tātou|kāinga"
 }
