@@ -27,6 +27,9 @@
 - Attributes, comments, CDATA, code, scripts, styles, `<title>`, menus, text areas, SVG and MathML
   are left alone, even with a prefix, as in `<m:math>`. So are web and e-mail addresses, and words
   in scripts other than Latin.
+- An address is known by `://`, `www.` or `name@host.nz`, so a bare "teara.govt.nz" is three words. It
+  ends at a space, a double quote, `<`, `>` or a mark that isn't ASCII, such as a dash. Like a
+  number, it may lie inside a span.
 - An element that HTML doesn't define counts as a block. Words don't sway each other across a block
   or an empty line, and sway each other less across punctuation, bold, italics and links.
 - A word goes on through inline tags, as in `<b>whaka</b>papa`, and ends at a hyphen. A possessive

@@ -3,6 +3,7 @@ part proofs/prose
 
 import html
 import unicode
+import ./addresses
 import ./elements { Gap }
 import ./markup { Document, Piece, Scope, Stretch }
 
@@ -92,9 +93,6 @@ fn first_unit(text: Str) -> Unit {
   }
 }
 
-// How far the splitter had got at the last blank.
-type Checkpoint { text_size: Size = 0, word_count: Size = 0 }
-
 type Splitter {
   prose: Prose = Prose {},
   gap: Gap = :passage,  // the loosest since the last word
@@ -102,7 +100,7 @@ type Splitter {
   line_breaks: Int = 0,  // since the last thing that wasn't blank
   has_open_word: Bool = false,
   has_apostrophe: Bool = false,  // one that's part of the open word only if a letter follows
-  last_blank: Checkpoint = Checkpoint {},
+  last_break: Size = 0,          // where in the text the next address could begin
 }
   // Fragments come in their words' order, so dropping the last words drops all of theirs.
   claim every fragment in @prose.fragments { fragment.word < @prose.words.size }
@@ -143,7 +141,7 @@ pub fn split(source: Str, document: Document) -> Prose {
       :text(stretch) => splitter.add_stretch(source, stretch)
       :fence => splitter.zone += 1
       :tag(role) => {
-        if role.splits_words { splitter.add_blank() }
+        if role.splits_words { splitter.add_break(' ', :space) }
         if role.is_fence { splitter.zone += 1 }
         splitter.loosen(role.gap)
         splitter.line_breaks = 0
@@ -151,7 +149,7 @@ pub fn split(source: Str, document: Document) -> Prose {
     }
   }
 
-  splitter.add_blank()
+  splitter.add_break(' ', :space)
   splitter.prose
 }
 
@@ -180,12 +178,13 @@ fn Splitter.add_stretch(edit self, source: Str, stretch: Stretch) {
       :accent if @has_open_word => @add_to_word(unit, at, stretch)
       :accent => @prose.text.push_char(unit.char)
       :invisible => {}
-      :blank => @add_blank()
+      :blank => @add_break(' ', :space)
       :apostrophe if @has_open_word and not @has_apostrophe => {
         @has_apostrophe = true
         @prose.text.push_char(unit.char)
       }
       :apostrophe => @add_punctuation(unit.char, :shift)
+      :punctuation(gap) if addresses.is_ended_by(unit.char) => @add_break(unit.char, gap)
       :punctuation(gap) => @add_punctuation(unit.char, gap)
       :foreign => {
         @add_punctuation(unit.char, :shift)
@@ -233,14 +232,21 @@ fn Splitter.add_punctuation(edit self, char: Char, gap: Gap) {
   @loosen(gap)
 }
 
-fn Splitter.add_blank(edit self) {
+// Adds a space or a mark that no address goes on through, and takes back the words of one that ends
+// here.
+fn Splitter.add_break(edit self, char: Char, gap: Gap) {
   claim adds_none(@prose, old @prose) and not @has_open_word
 
   @end_word()
-  if is_address(@prose.text[@last_blank.text_size..]) { @drop_words(@last_blank.word_count) }
+  if addresses.start_in(@prose.text[@last_break..]) is some(offset) {
+    start = @last_break + offset
+    @drop_words(@prose.words.partition_point(word => word.end <= start))
+  }
 
-  if @prose.text.size > @last_blank.text_size { @prose.text.push(' ') }
-  @last_blank = Checkpoint { text_size: @prose.text.size, word_count: @prose.words.size }
+  is_spare_space = char == ' ' and (@prose.text.is_empty() or @prose.text.ends_with(" "))
+  if not is_spare_space { @prose.text.push_char(char) }
+  @loosen(gap)
+  @last_break = @prose.text.size
 }
 
 fn Splitter.loosen(edit self, gap: Gap) { @gap = @gap.or_looser(gap) }
@@ -267,12 +273,4 @@ fn Splitter.drop_words(edit self, first: Size) {
   @loosen(:pause)
   @prose.words.truncate(first)
   while @prose.fragments.last() is some(last) and last.word >= first { _ = @prose.fragments.pop() }
-}
-
-// Whether some text with no blank in it holds a web or e-mail address.
-fn is_address(text: Str) -> Bool {
-  (user, host) = text.cut('@')
-  text.contains("://")
-    or text.contains("www.")
-    or (not user.is_empty() and host is some(name) and name.contains("."))
 }

@@ -32,13 +32,13 @@ test "an address may be in capitals, and a word that only resembles one isn't on
   expect words_of("Awww. Hui@kāinga. www.") == "Awww|Hui|kāinga|www"
 }
 
-const addresses = """
+const address_list = """
   https://a.nz/te_reo?he=1,2#take HTTP://A.NZ www.māori.nz/(te) WWW.A.NZ te.reo+1@māori.nz
   mailto:kupu@a.nz
   """
 
 test "an address hides its own words and no others, however it's set off" {
-  for address in addresses.words() {
+  for address in address_list.words() {
     for word in ["whānau", "Awww", "don’t"] {
       for before in [" ", "—", "–", "…", ":", ",", "/", "(", "[", "\"", "“", "&lt;", ". ", "<br>"] {
         for after in [" ", "—", "…", "\"", "”", "&gt;", ". ", "), ", "<br>"] {
