@@ -44,7 +44,16 @@ data Failure { trouble: Trouble, message: Text }
 
 fn unusable(error: io.Error) -> Failure { Failure { trouble: :bad_files, message: "{error}" } }
 
+fn read_article(path: Path?) -> List<u8> {
+  claim before io.reader_or_stdin(from) { from == path }
+  claim if succeeds { io.Reader.read_all returned result }
+
+  io.reader_or_stdin(path).read_all() catch e { fail unusable(e) }
+}
+
 fn decode(take bytes: List<u8>, name: Str) -> Text {
+  claim if succeeds { result.bytes == old bytes }
+
   // UTF-16 can pass for UTF-8, but for its zero bytes.
   is_text = not bytes.has(0)
   if is_text and bytes.into_text() is some(text) { return text }
@@ -115,6 +124,9 @@ fn refuse_if_output(list: cli.File, out: cli.File?) {
 }
 
 fn write(path: Path?, text: Str) {
+  claim before io.save_or_print(target, _) { target == path }
+  claim if succeeds { io.save_or_print(path, _) returned _ }
+
   io.save_or_print(path, add => add(text)) catch e {
     fail Failure { trouble: :not_written, message: "{e}" }
   }
@@ -127,6 +139,13 @@ fn run(options: Options) {
       every sample in options.maori + options.english {
         io.is_same_file(target, sample.path()) returned false
       }
+    }
+  }
+
+  // What's tagged is the article just as it was read.
+  claim before marking.mark(source, _) {
+    any read_article(path) returned bytes {
+      path == options.article?.path() and bytes == source.bytes
     }
   }
 
@@ -156,7 +175,7 @@ fn run(options: Options) {
   refuse_overwrites(options)
   model = train(options)
   name = options.article?.text() else "-"
-  bytes = io.reader_or_stdin(options.article?.path()).read_all() catch e { fail unusable(e) }
+  bytes = read_article(options.article?.path())
   source = decode(bytes, name)
   marked = marking.mark(source, model) catch e { fail locate(e, name, source) }
   listing = review.listing(options.out?.text() else name, marked.doubts)
