@@ -6,9 +6,18 @@
   it stays as written, and the words under it are still labeled. On any other element, even
   `<article>`, a language settles all the words inside. So does a third language on the page.
 - **Which markup do the articles use?** The spec doesn't say. We take HTML, whole or as a fragment,
-  and XHTML. Markdown and other kinds of XML, such as TEI, aren't understood.
+  and XHTML. Other XML, such as TEI, is refused if it has a declaration. Markdown can't be told from
+  plain text, so it gets spans even in its code and its links' targets, which breaks them.
 - **Should a doubtful run be tagged before a speaker has seen it?** It gets the best guess and a
   `data-review` attribute, so that a guess never passes for an editor's decision.
+- **Should `<html lang="">` stop all tagging?** Some templates write it. It counts as a third
+  language, as a misspelled `en_NZ` does, so the page comes back unchanged with no warning. The
+  alternative is to take an empty language on the page as no language.
+- **Should every shared spelling in English prose be listed?** In "The word mate means death", with
+  no italics or quotes, "mate" is passed as English with no doubt. Listing all such words would catch
+  it, but would also list each "a", "he" and "take".
+- **Should an empty input replace the `--out` file?** It does, as with other filters. So leaving out
+  ARTICLE in a script, or piping from a command that failed, empties that file.
 
 ## Rules that must always hold
 1. My wording, macrons and markup come out byte for byte. Tags are only added.
@@ -30,19 +39,25 @@
 - An address is known by `://`, `www.` or `name@host.nz`, so a bare "teara.govt.nz" is three words. It
   ends at a space, a double quote, `<`, `>` or a mark that isn't ASCII, such as a dash. Like a
   number, it may lie inside a span.
-- An element that HTML doesn't define counts as a block. Words don't sway each other across a block
-  or an empty line, and sway each other less across punctuation, bold, italics and links.
-- A word goes on through inline tags, as in `<b>whaka</b>papa`, and ends at a hyphen. A possessive
-  such as "iwi's" takes its stem's language.
-- Words are compared without case, and a macron may be typed in any way, but "māte" isn't "mate".
+- A button, a label, ruby and any element that HTML doesn't define count as blocks. Words don't sway
+  each other across a block or an empty line, and sway each other less across punctuation, bold,
+  italics and links. A line ends at LF or CR LF.
+- A word goes on through inline tags, as in `<b>whaka</b>papa`, but ends at `<del>`, `<q>`, `<sub>`,
+  `<sup>` or a hyphen. A possessive such as "iwi's" takes its stem's language. An unknown reference
+  such as `&name;` isn't a word.
+- Words are compared without case. A macron may be part of its letter, a combining mark or a
+  reference, but "māte" is neither "mate" nor "mäte".
 - A word is doubtful if the odds for its label are under about twelve to one, if it has a letter that
   no sample has, or if both languages have it and its neighbors don't support the label. An exact
   tie is guessed to be English.
 - Nothing is learned from a doubtful run in a sample, or from an untagged word with a macron in an
   English sample.
 - An empty `lang=""` counts as a third language. `xml:lang` counts as `lang`, and wins over it.
-- HTML may leave out the end tags that its standard lets it, and have a stray `</p>` or `</br>`. A
-  page is XHTML if it has an XML declaration or `<html xmlns>`, and then needs every end tag. Its
+- HTML may leave out the end tags that its standard lets it, except within SVG or MathML, and have a
+  stray `</p>` or `</br>`. No language ends at `</body>` or `</html>`.
+- A table ends an open paragraph, even with no doctype. Where a block is written inside inline tags,
+  as in `<p lang="mi"><b><div>`, it keeps the paragraph's language, though a browser would end that.
+- A page is XHTML if it has an XML declaration or `<html xmlns>`, and then needs every end tag. Its
   doctype, comments and scripts end where XML ends them, and `<ā>` in it is a tag. It's refused if
   it has anything inside an element that should be empty, such as `<br>` or `<source>`.
 - The list of doubts replaces the `--review` file on every run, even when it's empty. That file can't

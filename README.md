@@ -25,7 +25,8 @@ Build it with `stet build`, which writes tmp/main. Install that as `langmarks`, 
 
 It exits with 0 even if there are doubts, with 1 for an article or sample that it can't use, with 2
 for a wrong command line or a file that it can't read, and with 3 if it can't write. Tags that cross
-or are never closed are refused, with their line and column. Markdown isn't understood.
+or are never closed are refused, with their line and column. Don't give it Markdown: spans would land
+in its links and code.
 
 **Samples** are plain text or HTML, and more text gives better labels. Language tags in a sample
 count, so a reviewed article can be one. Tag borrowed words, such as "iwi" in an English sample, or
@@ -47,9 +48,10 @@ which bytes are text, and which element and language each piece of text has. Tha
 XHTML rightly, and that every word in that text is found, are only tested.
 
 Proved:
-- **Only spans are added.** Taking them out gives back the original, byte for byte. Each is a start
-  tag and an end tag, at the edges of a run of words. The start tag has just those words' language
-  and, if they're doubtful, `data-review`. An article that the reader accepts is never refused.
+- **Only spans are added.** Taking them out gives back the article as it was read, byte for byte.
+  Each is a start tag and an end tag, at the edges of a run of words. The start tag has just those
+  words' language and, if they're doubtful, `data-review`. An article whose markup the reader accepts
+  is never refused for its contents.
 - **Spans fit the markup.** Each new tag lands in text that has no language yet. A span opens and
   closes directly inside one element, and overlaps no other new span. Every untagged word gets one,
   and none holds a word that already has a language. Keeping blocks, code and tooltips out of a span
@@ -63,8 +65,9 @@ Proved:
 - **Every doubtful word of the output is listed,** in just one run, with its guess, and no other
   word is. A run that succeeds has written the article, and saved or printed that list. That a new
   `data-review` span reads back as doubtful, and the list's line numbers, are only tested.
-- **Only the whole article and its list are written,** each where you asked, and only after the
-  system has said that the file isn't one of the samples.
+- **Only the article and its list are written,** each where you asked, and only after the system has
+  said that the file you named isn't one of the samples. That each is written whole, and that the
+  list doesn't replace the article or the output, are only tested.
 
 Checked on every run, before anything is written: the new tags come in order and split no character,
 the output's tags nest, and it has no untagged word left for a second run to tag.
@@ -74,10 +77,14 @@ Only tested:
 - On generated HTML and XHTML, judged by the library's tokenizer: tags nest, existing languages
   hold, every other word gets one, and the list has just the guesses, with their lines. These
   articles have page defaults and guesses of their own, and leaving out end tags changes nothing.
-  No browser or XML parser has judged the output.
+  No browser has judged the output.
+- On generated XHTML with doctypes, comments, CDATA and scripts that hold scraps of markup: just its
+  words are tagged. By hand, an XML parser found the same page in the output, but for the spans.
+- An address hides its own words, and none of its neighbors.
 - The labels and doubts match a search of every possible labeling.
 - On twelve lines of prose that aren't in the samples, at most 3% of the words are wrong, and each of
   those is listed. Accuracy on real dictionary articles hasn't been measured.
-- A crash or a failing disk leaves the old article or the whole new one, and the list never replaces
-  the article.
+- A crash or a failing disk leaves the old article or the whole new one.
+- The list never replaces the article or the output, whether they come by name, link, redirection or
+  pipe. The exception is an article that another command changes on its way through the pipe.
 - A 7 MB article, and 100,000 nested tags. By hand, 50 MB took 6 seconds and up to 1.7 GB of memory.
