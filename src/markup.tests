@@ -39,6 +39,11 @@ test "English or Māori on the page is only a default" {
   expect outline(`<div lang="mi"><body lang="en">a</body></div>`) == "en:a"
 }
 
+test "a page that's pasted inside an element isn't the page" {
+  expect outline(`<div lang="fr"><html><body lang="en">a</body></html></div>`) == "en:a"
+  expect outline(`<div><html lang="mi"><body>a</body></html>b</div>`) == "mi:a|b"
+}
+
 test "a language ends where an end tag was left out" {
   expect outline(`<p lang=mi>a<p>b`) == "mi:a|b"
   expect outline(`<div><p lang=mi>a</div>b`) == "mi:a|b"
