@@ -125,6 +125,15 @@ test "</body> and </html> end no language in HTML" (
     == scopes_in(body + rest)
 }
 
+test "a pasted page changes no language around it" (page: Page, steps: List<Step>) {
+  if page.is_xhtml { return }
+
+  pasted = article_of(page, steps)
+  quoted = "<blockquote lang='fr'>{pasted} te</blockquote>"
+  expect mark(quoted).text == quoted
+  expect scopes_in("<div>{pasted} te</div>").last() == :untagged
+}
+
 test "a second run adds nothing and lists the same doubts, with any samples" (
   page: Page,
   steps: List<Step>,
