@@ -251,12 +251,16 @@ fn Reader.read_start_tag(edit self) {
 // A namespace may be given by a prefix, as in `<m:math>` or `<svg:style>`.
 fn without_prefix(name: Str) -> Str { name.cut(':').1 else name }
 
+// Whether an element is the page's own <html> or <body>, and not one that was pasted into it.
+fn is_page(name: Str, ancestors: [Element]) -> Bool {
+  name is "html" | "body" and ancestors.all(element => element.name is "" | "html")
+}
+
 // Returns the scope that a start tag opens, and notes the page's default language.
 fn Reader.scope_inside(edit self, tag: html.Tag) -> Scope {
   written = (tag.get("xml:lang") else tag.get("lang")) else return @innermost().scope
   language = Language.of_tag(written)
-  is_page = tag.name is "html" | "body" and @innermost().name is "" | "html"
-  if is_page and language is not none {
+  if is_page(tag.name, @open) and language is not none {
     @document.page_tag = written.trim()
     return :untagged
   }
@@ -295,7 +299,7 @@ fn Reader.read_end_tag(edit self) {
   blocker = @open[depth]
   if blocker.name == name {
     // A browser puts what follows </body> or </html> in the elements that were open before it.
-    if blocker.is_xml or name is not "body" | "html" { @open.truncate(depth) }
+    if blocker.is_xml or not is_page(name, @open[..depth]) { @open.truncate(depth) }
   } else if is_harmless_stray(name, blocker) {
     @document.pieces.push(:fence)
   } else if @open.any(element => element.name == name) {
