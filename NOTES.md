@@ -1,24 +1,5 @@
 # Notes
 
-## Open questions about the spec
-- **Is `<html lang="en">` authoritative for every word?** Nearly every page has it, and then nothing
-  would ever be tagged. So English or Māori on `<html>` or `<body>` is taken as the page's default:
-  it stays as written, and the words under it are still labeled. On any other element, even
-  `<article>`, a language settles all the words inside. So does a third language on the page.
-- **Which markup do the articles use?** The spec doesn't say. We take HTML, whole or as a fragment,
-  and XHTML. Other XML, such as TEI, is refused if it has a declaration. Markdown can't be told from
-  plain text, so it gets spans even in its code and its links' targets, which breaks them.
-- **Should a doubtful run be tagged before a speaker has seen it?** It gets the best guess and a
-  `data-review` attribute, so that a guess never passes for an editor's decision.
-- **Should `<html lang="">` stop all tagging?** Some templates write it. It counts as a third
-  language, as a misspelled `en_NZ` does, so the page comes back unchanged with no warning. The
-  alternative is to take an empty language on the page as no language.
-- **Should every shared spelling in English prose be listed?** In "The word mate means death", with
-  no italics or quotes, "mate" is passed as English with no doubt. Listing all such words would catch
-  it, but would also list each "a", "he" and "take".
-- **Should an empty input replace the `--out` file?** It does, as with other filters. So leaving out
-  ARTICLE in a script, or piping from a command that failed, empties that file.
-
 ## Rules that must always hold
 1. My wording, macrons and markup come out byte for byte. Tags are only added.
 2. Words that already have a language tag keep that language.
@@ -27,8 +8,29 @@
 5. A spelling that both languages share, such as "take", follows the words around it.
 6. Every doubtful run is listed for a speaker, until someone settles it.
 7. A run that fails never leaves my article half written, and no run overwrites a sample.
+8. A page whose language is undecided gets the same spans and doubts as that page with no language
+   on its `<html>` or `<body>`.
+9. A run that's refused for an empty input or for Markdown changes no file.
 
 ## Other rules
+- Articles are HTML, whole or as a fragment, or XHTML. Other XML, such as TEI, is refused if it has
+  a declaration.
+- An ARTICLE whose name ends in `.md` or `.markdown`, in any case, is refused with exit 1, before
+  any file is looked at. Samples and the `--out` file may have such names.
+- With `--out`, a standard input that has no bytes at all is refused with exit 1. An empty ARTICLE
+  file is accepted, and so is an empty input without `--out`.
+- English or Māori on the page's own `<html>` or `<body>` is only its default: it stays as written,
+  and the words under it are still labeled. A third language there settles all the words inside, as
+  any language does on any other element, even `<article>`.
+- On the page's own `<html>` or `<body>`, these leave its language undecided, whatever their case and
+  the spaces around them: an empty value, `und`, `mul`, and `en`, `eng`, `mi`, `mri` or `mao`
+  followed by an underscore. New spans then say plain `en` or `mi`. Anywhere else, these count as a
+  third language. Samples are read in the same way.
+- `xml:lang` counts as `lang`, and wins over it. A value on `<body>` wins over one on `<html>`, but
+  words outside the `<body>` keep a third language that `<html>` gives them.
+- A doubtful run gets the best guess and a `data-review` attribute, so that a guess never passes for
+  an editor's decision.
+- A shared spelling that its neighbors settle, as in "The word mate means death", isn't listed.
 - Both languages are wrapped, even the page's default. Its spans repeat its code, such as `en-NZ`.
 - A span starts and ends at a word, so punctuation and numbers at a run's edge stay outside it.
 - A run is split into several spans where one would cross a tag, or would hold a block, an empty
@@ -52,7 +54,6 @@
   tie is guessed to be English.
 - Nothing is learned from a doubtful run in a sample, or from an untagged word with a macron in an
   English sample.
-- An empty `lang=""` counts as a third language. `xml:lang` counts as `lang`, and wins over it.
 - HTML may leave out the end tags that its standard lets it, except within SVG or MathML, and have a
   stray `</p>` or `</br>`. No language ends at the page's `</body>` or `</html>`. A page that's
   pasted inside an element is read as any other elements are.
