@@ -38,8 +38,11 @@ Correct `lang` if it's wrong (in XHTML, `xml:lang` too), and delete `data-review
 run of the command lists it again. A wrong label isn't always doubtful: in "the word take means",
 with no italics or quotes, nothing says that "take" is Māori.
 
-**Existing tags** settle all the words inside them. The exception is English or Māori on `<html>` or
-`<body>`, which is only the page's default. NOTES.md has the finer rules.
+**Existing tags** settle all the words inside them, but for two kinds on the page's own `<html>` or
+`<body>`. English or Māori there is only the page's default. An empty value, `und`, `mul`, or English
+or Māori with an underscore, such as `en_NZ`, leaves the page's language undecided, and it's tagged
+as if it had none. A page in a third language, such as `fr` or `fr_FR`, comes back with no new tags.
+NOTES.md has the finer rules.
 
 ## What's proved, and what's tested
 
@@ -78,6 +81,7 @@ Only tested:
   hold, every other word gets one, and the list has just the guesses, with their lines. These
   articles have page defaults and guesses of their own, and leaving out end tags changes nothing.
   No browser has judged the output.
+- A page whose language is undecided gets the same spans and doubts as one with no language.
 - On generated XHTML with doctypes, comments, CDATA and scripts that hold scraps of markup: just its
   words are tagged. By hand, an XML parser found the same page in the output, but for the spans.
 - An address hides its own words, and none of its neighbors.

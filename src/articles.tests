@@ -71,6 +71,8 @@ pub table Page | start: Str                                | english: Str     | 
   in_english   | "<html lang='en-NZ'><body>"               | "en-NZ"          | "mi"       | false
   in_maori     | "<html><body lang='mi-NZ'>"               | "en"             | "mi-NZ"    | false
   in_french    | "<html lang='fr'><body>"                  | "en"             | "mi"       | false
+  undecided    | "<html lang=''><body>"                    | "en"             | "mi"       | false
+  overruled    | "<html lang='en-NZ'><body lang='mi_NZ'>"  | "en"             | "mi"       | false
   declared     | "<?xml version='1.0'?><html><body>"       | "en"             | "mi"       | true
   namespaced   | "<html xmlns='x' xml:lang='en-NZ'><body>" | "en-NZ"          | "mi"       | true
 }

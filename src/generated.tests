@@ -22,9 +22,10 @@ fn is_new(tag: html.Tag) -> Bool { tag.name == "span" and tag.get("old") is none
 
 fn language_of(tag: html.Tag) -> Str? { tag.get("xml:lang") else tag.get("lang") }
 
-// English or Māori on the page is only a default.
+// English or Māori on the page is only a default, and an undecided value there says nothing.
 fn settles_language(tag: html.Tag) -> Bool {
-  language_of(tag) is some(code) and not (tag.name is "html" | "body" and code is "en-NZ" | "mi-NZ")
+  language_of(tag) is some(code)
+    and not (tag.name is "html" | "body" and code is "en-NZ" | "mi-NZ" | "" | "mi_NZ")
 }
 
 fn may_be_in_new_span(tag: html.Tag) -> Bool {
@@ -104,6 +105,28 @@ test "end tags that are left out change nothing" (page: Page, steps: List<Step>)
   source = article_of(page, steps)
   in_full = mark(source)
   expect mark(abbreviated(source)) == marking.Marked { ..in_full, text: abbreviated(in_full.text) }
+}
+
+test "an undecided page gets the spans and doubts of one with no language" (
+  is_xhtml: Bool,
+  steps: List<Step>,
+) {
+  source = article_of(if is_xhtml { :declared } else { :whole }, steps)
+  plain = mark(source)
+  for (on_html, on_body) in [
+    (" lang=''", ""),
+    ("", " lang=' UND '"),
+    (" lang='en-NZ' xml:lang='mul'", ""),
+    (" lang='fr'", " lang='en_NZ'"),
+    (" lang='mi-NZ'", " xml:lang='mi_NZ' data-review=''"),
+  ] {
+    expect mark(with_attributes(source, on_html, on_body))
+      == marking.Marked { ..plain, text: with_attributes(plain.text, on_html, on_body) }
+  }
+}
+
+fn with_attributes(page: Str, on_html: Str, on_body: Str) -> Text {
+  page.replace("<html>", "<html{on_html}>").replace("<body>", "<body{on_body}>")
 }
 
 fn scopes_in(source: Str) -> List<markup.Scope> {

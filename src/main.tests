@@ -73,6 +73,69 @@ test "every sample is learned from" with scenarios {
   })
 }
 
+const short_maori = "He aha te take o tēnei hui? Ko te take nui, ko te reo. Kei te pai ahau. "
+  + "Haere mai ki te whare."
+
+const short_english =
+  "They take the boat to the island. Read the story of the old house. " + "We take our time."
+
+// Tags a page with the short samples.
+fn run_on(page: Str) -> CommandResult {
+  write_file("mi.txt", short_maori)
+  write_file("en.txt", short_english)
+  run_command("-m mi.txt -e en.txt", input: page)
+}
+
+test "a page whose language is undecided is tagged, and its doubts are listed" with scenarios {
+  with_tool(() => {
+    expect run_on(`<html lang=""><body><p>They take the boat. He aha te take?</p></body></html>`)
+      == CommandResult {
+        stdout: `<html lang=""><body><p><span lang="en">They take the boat</span>. `
+          + `<span lang="mi">He aha te take</span>?</p></body></html>`,
+      }
+
+    start = `<html xmlns="http://www.w3.org/1999/xhtml" lang="" xml:lang=""><body>`
+    end = `<p lang="">Haere mai.</p></body></html>`
+    expect run_on("{start}<h1>take</h1><p>Read the story.</p>{end}") == CommandResult {
+      stdout: start
+        + `<h1><span lang="en" xml:lang="en" data-review="">take</span></h1>`
+        + `<p><span lang="en" xml:lang="en">Read the story</span>.</p>`
+        + end,
+      stderr: "-:1: English? [take]\n",
+    }
+  })
+}
+
+test "a third language settles a page, unless its body is undecided" with scenarios {
+  with_tool(() => {
+    french = `<html lang="fr_FR"><body><p>Read the story. Kei te pai ahau.</p></body></html>`
+    expect run_on(french) == CommandResult { stdout: french }
+
+    start = `<html lang="fr"><body lang="en_NZ">`
+    end = `<p lang="mul">Haere mai.</p></body></html>`
+    expect run_on("{start}<p>Read the story. Kei te pai ahau.</p>{end}") == CommandResult {
+      stdout: start
+        + `<p><span lang="en">Read the story</span>. `
+        + `<span lang="mi">Kei te pai ahau</span>.</p>`
+        + end,
+    }
+  })
+}
+
+test "a sample whose language is undecided teaches its words" with scenarios {
+  with_tool(() => {
+    write_file("mi.html", "<html lang=\"\"><body><p>{short_maori}</p></body></html>")
+    write_file("en.md", short_english)
+    start = `<html lang="en-NZ"><body lang="MUL">`
+    page = "{start}<p>They take the boat. Haere mai ki te whare.</p></body></html>"
+    expect run_command("-m mi.html -e en.md", input: page) == CommandResult {
+      stdout: start
+        + `<p><span lang="en">They take the boat</span>. `
+        + `<span lang="mi">Haere mai ki te whare</span>.</p></body></html>`,
+    }
+  })
+}
+
 test "text that can't be used is refused, and nothing is written" with scenarios {
   with_tool(() => {
     write_file("crossed", "<p>\nā <b><i>x</b></i>")

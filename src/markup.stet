@@ -5,7 +5,7 @@
 import html
 import html/scan
 import ./elements { Role }
-import ./language { Language }
+import ./language { Language, is_undecided }
 import ./xml_syntax { Section }
 
 // What the existing tags say about some text.
@@ -262,6 +262,11 @@ fn Reader.scope_inside(edit self, tag: html.Tag) -> Scope {
   language = Language.of_tag(written)
   if is_page(tag.name, @open) and language is not none {
     @document.page_tag = written.trim()
+    return :untagged
+  }
+
+  if is_page(tag.name, @open) and is_undecided(written) {
+    @document.page_tag = none
     return :untagged
   }
 

@@ -39,6 +39,50 @@ test "English or Māori on the page is only a default" {
   expect outline(`<div lang="mi"><body lang="en">a</body></div>`) == "en:a"
 }
 
+const undecided_values: List<Text> = [
+  "", " ", "und", "UND", "mul", "\n Mul\t", "en_NZ", " MI_nz ", "eng_NZ", "mri_NZ", "mao_NZ", "en_",
+  "en_NZ.UTF-8", "en&#95;NZ",
+]
+
+test "some values leave the page's language undecided" {
+  for value in undecided_values {
+    for page in [
+      "<html lang='{value}'><body>a",
+      "<body xml:lang='{value}'>a",
+      "<html lang='{value}' data-review>a",
+      "<html lang='fr' xml:lang='{value}'>a",
+      "<html lang='fr'><body lang='{value}'>a",
+      "<html lang='en-NZ'><body lang='{value}'>a",
+    ] {
+      expect outline(page) == "a" and read(page).page_tag is none
+    }
+  }
+
+  expect outline("<html lang>a") == "a"
+}
+
+test "a language wins over an undecided one, as it does over any other" {
+  expect outline(`<html lang=""><body lang="fr">a`) == "other:a"
+  expect outline(`<html lang="" xml:lang="fr">a`) == "other:a"
+  expect read(`<html lang=""><body lang="en-NZ">a`).page_tag == "en-NZ"
+  expect outline(`<html lang="fr">a<body lang="">b`) == "other:a|b"
+}
+
+test "a value that only resembles an undecided one is a third language" {
+  for value in ["fr_FR", "min_ID", "english_NZ", "en _NZ", "_NZ", "und_NZ", "und-Latn", "zxx"] {
+    expect outline("<html lang='{value}'>a") == "other:a"
+  }
+}
+
+test "away from the page's own tags, an undecided value settles the words inside" {
+  for value in undecided_values {
+    expect outline("<html lang='{value}'>a<p lang='{value}'>b</p>c") == "a|other:b|c"
+    expect outline("<div><html lang='{value}'><body>a</body></html>b</div>") == "other:a|b"
+    expect outline("<div><html><body lang='{value}'>a</body></html>b</div>") == "other:a|b"
+    expect read("<html lang='en-NZ'><p lang='{value}'>a").page_tag == "en-NZ"
+  }
+}
+
 test "a page that's pasted inside an element isn't the page" {
   expect outline(`<div lang="fr"><html><body lang="en">a</body></html></div>`) == "en:a"
   expect outline(`<div><html lang="mi"><body>a</body></html>b</div>`) == "mi:a|b"
