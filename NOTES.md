@@ -56,7 +56,9 @@
   English sample.
 - HTML may leave out the end tags that its standard lets it, except within SVG or MathML, and have a
   stray `</p>` or `</br>`. No language ends at the page's `</body>` or `</html>`. A page that's
-  pasted inside an element is read as any other elements are.
+  pasted inside an element is read as any other elements are. But one that's pasted straight into an
+  HTML page's `<body>` or `<p>` ends that page, and takes its place. From there on, a value such as
+  `lang=""` on `<html>` or `<body>` counts as a third language.
 - A table ends an open paragraph, even with no doctype. Where a block is written inside inline tags,
   as in `<p lang="mi"><b><div>`, it keeps the paragraph's language, though a browser would end that.
 - A page is XHTML if it has an XML declaration or `<html xmlns>`, and then needs every end tag. Its

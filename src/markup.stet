@@ -80,6 +80,8 @@ type Reader {
   open: List<Element> = [Element {}],
   document: Document = Document {},
   last_void: (Text, Size)? = none,  // the last tag such as <br>, with no slash, and where it ended
+  has_page_ended: Bool = false,     // whether the latest page has had its </body> or </html>
+  has_pasted_page: Bool = false,    // whether a page has begun in the middle of another's body
 }
   claim are_in_order(@document.pieces) and end_by(@document.pieces, @at)
 
@@ -223,6 +225,7 @@ fn Reader.read_start_tag(edit self) {
   }
 
   if @find_implied_end(name => elements.is_ended_by(name, tag.name)) is some(depth) {
+    if is_page(tag.name, @open[..depth]) { @note_next_page() }
     @open.truncate(depth)
   }
 
@@ -256,6 +259,12 @@ fn is_page(name: Str, ancestors: [Element]) -> Bool {
   name is "html" | "body" and ancestors.all(element => element.name is "" | "html")
 }
 
+// A second <html> or <body> ends the first, even if it was pasted straight into the first's body.
+fn Reader.note_next_page(edit self) {
+  if not @has_page_ended and @innermost().name is not "html" | "head" { @has_pasted_page = true }
+  @has_page_ended = false
+}
+
 // Returns the scope that a start tag opens, and notes the page's default language.
 fn Reader.scope_inside(edit self, tag: html.Tag) -> Scope {
   written = (tag.get("xml:lang") else tag.get("lang")) else return @innermost().scope
@@ -265,7 +274,7 @@ fn Reader.scope_inside(edit self, tag: html.Tag) -> Scope {
     return :untagged
   }
 
-  if is_page(tag.name, @open) and is_undecided(written) {
+  if is_page(tag.name, @open) and not @has_pasted_page and is_undecided(written) {
     @document.page_tag = none
     return :untagged
   }
@@ -304,7 +313,11 @@ fn Reader.read_end_tag(edit self) {
   blocker = @open[depth]
   if blocker.name == name {
     // A browser puts what follows </body> or </html> in the elements that were open before it.
-    if blocker.is_xml or not is_page(name, @open[..depth]) { @open.truncate(depth) }
+    if blocker.is_xml or not is_page(name, @open[..depth]) {
+      @open.truncate(depth)
+    } else {
+      @has_page_ended = true
+    }
   } else if is_harmless_stray(name, blocker) {
     @document.pieces.push(:fence)
   } else if @open.any(element => element.name == name) {

@@ -83,6 +83,19 @@ test "away from the page's own tags, an undecided value settles the words inside
   }
 }
 
+test "an undecided value settles a page that's pasted straight into a body or a paragraph" {
+  outer = each("<html><body>", "<html lang='fr'><body><p lang='mi'>", "<html><p>")
+  pasted = each("<html lang=''><body>a</body></html>", "<html><body lang='en_NZ'>a</body></html>")
+  expect outline(outer + pasted + pasted) == "other:a|other:a"
+  expect read("<html lang='en-NZ'><body><body lang='und'>").page_tag == "en-NZ"
+}
+
+test "a page isn't pasted if it follows another, or repeats its <html> before the body" {
+  before = each("<html><body></body></html>", "<html><body><p></html>", "<html><head>", "<html>")
+  expect outline(before + "<html lang=''><body>a") == "a"
+  expect outline(before + "<html><body><html lang=''>a") == "other:a"
+}
+
 test "a page that's pasted inside an element isn't the page" {
   expect outline(`<div lang="fr"><html><body lang="en">a</body></html></div>`) == "en:a"
   expect outline(`<div><html lang="mi"><body>a</body></html>b</div>`) == "mi:a|b"
