@@ -123,6 +123,16 @@ fn refuse_if_output(list: cli.File, out: cli.File?) {
   if saved_size(list) is not none { refuse_same(list, output, "also the output") }
 }
 
+// A command that fails earlier in a pipe sends nothing, and `--out` may be an article's only copy.
+fn refuse_empty_input(options: Options, bytes: [u8]) {
+  claim fails == (options.article?.path() is none and bytes.size == 0 and options.out is not none)
+
+  if options.out is some(out) and options.article?.path() is none and bytes.is_empty() {
+    message = "standard input is empty, so nothing was saved to {out.text()}"
+    fail Failure { trouble: :bad_text, message }
+  }
+}
+
 fn write(path: Path?, text: Str) {
   claim before io.save_or_print(target, _) { target == path }
   claim if succeeds { io.save_or_print(path, _) returned _ }
@@ -139,6 +149,13 @@ fn run(options: Options) {
       every sample in options.maori + options.english {
         io.is_same_file(target, sample.path()) returned false
       }
+    }
+  }
+
+  // With `--out`, nothing is written until standard input has given at least a byte.
+  claim before write(_, _) {
+    if options.out is not none and options.article?.path() is none {
+      any read_article(_) returned bytes { bytes.size > 0 }
     }
   }
 
@@ -176,6 +193,7 @@ fn run(options: Options) {
   model = train(options)
   name = options.article?.text() else "-"
   bytes = read_article(options.article?.path())
+  refuse_empty_input(options, bytes)
   source = decode(bytes, name)
   marked = marking.mark(source, model) catch e { fail locate(e, name, source) }
   listing = review.listing(options.out?.text() else name, marked.doubts)

@@ -152,6 +152,38 @@ test "text that can't be used is refused, and nothing is written" with scenarios
   })
 }
 
+test "with --out, an empty standard input is refused, and no file is made or changed"
+    with scenarios {
+  with_tool(() => {
+    write_file("kept.html", tagged)
+    write_file("list", "an old list")
+    for operand in ["", " -"] {
+      for out in ["kept.html", "new.html"] {
+        for list in ["", " -r list", " -r new-list"] {
+          expect run_command("-m mi -e en -o {out}{list}{operand}", input: "")
+            == refusal(1, "standard input is empty, so nothing was saved to {out}")
+        }
+      }
+    }
+
+    expect read_file("list") == "an old list"
+    expect read_file("new.html") is none and read_file("new-list") is none
+    expect run_command("-m mi -e en kept.html") == CommandResult { stdout: tagged }
+  })
+}
+
+test "an empty file, a blank input, or an empty input without --out is accepted" with scenarios {
+  with_tool(() => {
+    write_file("empty", "")
+    expect run_command("-m mi -e en empty -o out") == CommandResult {}
+    expect read_file("out") == ""
+    expect run_command("-m mi -e en -o out", input: "\n") == CommandResult {}
+    expect read_file("out") == "\n"
+    expect run_command("-m mi -e en -r list", input: "") == CommandResult {}
+    expect read_file("list") == ""
+  })
+}
+
 test "a wrong command line or a missing file is reported" with scenarios {
   with_tool(() => {
     expect run_command("-m mi -e en x") == refusal(2, `"x": no such file or folder`)

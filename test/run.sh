@@ -60,6 +60,14 @@ diff /dev/null list
 cat in | expect_exit 0 "$PROGRAM" -m mi -e en -r list
 diff expected out
 
+# An empty standard input never wipes the output file, wherever it comes from.
+: > empty
+expect_exit 1 "$PROGRAM" -m mi -e en -o in < /dev/null
+expect_exit 1 "$PROGRAM" -m mi -e en -o in < empty
+false | expect_exit 1 "$PROGRAM" -m mi -e en -o in
+expect_text err empty
+diff expected in
+
 # A list that can't be shown is lost output, like any other.
 echo '<h1>take</h1>' > doubtful
 expect_exit 3 sh -c '"$PROGRAM" -m mi -e en doubtful -o tagged 2> /dev/full'
