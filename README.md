@@ -26,8 +26,10 @@ Build it with `stet build`, which writes tmp/main. Install that as `langmarks`, 
 It exits with 0 even if there are doubts, with 1 for an article or sample that it can't use, with 2
 for a wrong command line or a file that it can't read, and with 3 if it can't write. Tags that cross
 or are never closed are refused, with their line and column. So is an empty standard input if `--out`
-is given, since it would wipe that file. Don't give it Markdown: spans would land
-in its links and code.
+is given, since it would wipe that file.
+
+**Markdown** would get spans in its links and code, so an `ARTICLE` whose name ends in `.md` or
+`.markdown`, in any case, is refused. Markdown on standard input, or under another name, isn't noticed.
 
 **Samples** are plain text or HTML, and more text gives better labels. Language tags in a sample
 count, so a reviewed article can be one. Tag borrowed words, such as "iwi" in an English sample, or

@@ -44,6 +44,21 @@ data Failure { trouble: Trouble, message: Text }
 
 fn unusable(error: io.Error) -> Failure { Failure { trouble: :bad_files, message: "{error}" } }
 
+spec fn has_markdown_ending(name: Str) -> Bool {
+  name.lower_ascii().ends_with(".md") or name.lower_ascii().ends_with(".markdown")
+}
+
+// Markdown can't be told from plain text by its contents.
+fn refuse_markdown(name: Str) {
+  claim fails == has_markdown_ending(name)
+
+  lowercase = name.lower_ascii()
+  if lowercase.ends_with(".md") or lowercase.ends_with(".markdown") {
+    message = "{name}: Markdown can't be tagged, since spans would break its links and code"
+    fail Failure { trouble: :bad_text, message }
+  }
+}
+
 fn read_article(path: Path?) -> List<u8> {
   claim before io.reader_or_stdin(from) { from == path }
   claim if succeeds { io.Reader.read_all returned result }
@@ -152,6 +167,11 @@ fn run(options: Options) {
     }
   }
 
+  // Nothing is written or printed for an article that has a Markdown name.
+  claim if options.article is some(article) and has_markdown_ending(article.text()) {
+    fails and write never called and Stderr.write never called
+  }
+
   // With `--out`, nothing is written until standard input has given at least a byte.
   claim before write(_, _) {
     if options.out is not none and options.article?.path() is none {
@@ -189,9 +209,10 @@ fn run(options: Options) {
     }
   }
 
+  name = options.article?.text() else "-"
+  refuse_markdown(name)
   refuse_overwrites(options)
   model = train(options)
-  name = options.article?.text() else "-"
   bytes = read_article(options.article?.path())
   refuse_empty_input(options, bytes)
   source = decode(bytes, name)

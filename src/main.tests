@@ -184,6 +184,43 @@ test "an empty file, a blank input, or an empty input without --out is accepted"
   })
 }
 
+const markdown = "Read [the story](stories/te-reo.html).\n"
+
+test "an article with a Markdown name is refused, and no file is made or changed" with scenarios {
+  with_tool(() => {
+    write_file("list", "an old list")
+    for name in ["notes.md", "notes.MD", "notes.markdown", "kōrero.html.MarkDown", ".md"] {
+      write_file(name, markdown)
+      for rest in ["", " -o {name} -r list", " -o new -r new-list"] {
+        expect run_command("-m mi -e en {name}{rest}") == refusal(
+          1,
+          "{name}: Markdown can't be tagged, since spans would break its links and code",
+        )
+      }
+
+      expect read_file(name) == markdown
+    }
+
+    expect read_file("list") == "an old list"
+    expect read_file("new") is none and read_file("new-list") is none
+    expect run_command("-m mi -e en missing.md").exit_code == 1
+  })
+}
+
+test "only the ending of the article's own name makes it Markdown" with scenarios {
+  with_tool(() => {
+    for name in ["notes.md.html", "md", "notes.cmd", "notes.mdx", "markdown"] {
+      write_file(name, article)
+      expect run_command("-m mi -e en {name}") == CommandResult { stdout: tagged }
+    }
+
+    write_file("mi.markdown", maori_sample)
+    expect run_command("-m mi.markdown -e en in -o out.md -r list.md") == CommandResult {}
+    expect read_file("out.md") == tagged
+    expect run_command("-m mi -e en", input: markdown).exit_code == 0
+  })
+}
+
 test "a wrong command line or a missing file is reported" with scenarios {
   with_tool(() => {
     expect run_command("-m mi -e en x") == refusal(2, `"x": no such file or folder`)
