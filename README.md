@@ -29,7 +29,8 @@ or are never closed are refused, with their line and column. So is an empty stan
 is given, since it would wipe that file.
 
 **Markdown** would get spans in its links and code, so an `ARTICLE` whose name ends in `.md` or
-`.markdown`, in any case, is refused. Markdown on standard input, or under another name, isn't noticed.
+`.markdown`, in any case, is refused. Markdown on standard input, or under another name, isn't
+noticed.
 
 **Samples** are plain text or HTML, and more text gives better labels. Language tags in a sample
 count, so a reviewed article can be one. Tag borrowed words, such as "iwi" in an English sample, or
@@ -56,8 +57,8 @@ XHTML rightly, and that every word in that text is found, are only tested.
 Proved:
 - **Only spans are added.** Taking them out gives back the article as it was read, byte for byte.
   Each is a start tag and an end tag, at the edges of a run of words. The start tag has just those
-  words' language and, if they're doubtful, `data-review`. An article whose markup the reader accepts
-  is never refused for its contents.
+  words' language and, if they're doubtful, `data-review`. Tagging never refuses an article whose
+  markup the reader accepts.
 - **Spans fit the markup.** Each new tag lands in text that has no language yet. A span opens and
   closes directly inside one element, and overlaps no other new span. Every untagged word gets one,
   and none holds a word that already has a language. Keeping blocks, code and tooltips out of a span
@@ -74,6 +75,8 @@ Proved:
 - **Only the article and its list are written,** each where you asked, and only after the system has
   said that the file you named isn't one of the samples. That each is written whole, and that the
   list doesn't replace the article or the output, are only tested.
+- **No file is made or changed** if the article's name ends in `.md` or `.markdown`, or if `--out` is
+  given and standard input is empty. The exit code and the message are only tested.
 
 Checked on every run, before anything is written: the new tags come in order and split no character,
 the output's tags nest, and it has no untagged word left for a second run to tag.
