@@ -25,8 +25,8 @@ Build it with `stet build`, which writes tmp/main. Install that as `langmarks`, 
 
 It exits with 0 even if there are doubts, with 1 for an article or sample that it can't use, with 2
 for a wrong command line or a file that it can't read, and with 3 if it can't write. Tags that cross
-or are never closed are refused, with their line and column. So is an empty standard input if `--out`
-is given, since it would wipe that file.
+or are never closed are refused, with their line and column. With `--out`, an empty standard input is
+refused too, since it would wipe that file.
 
 **Markdown** would get spans in its links and code, so an `ARTICLE` whose name ends in `.md` or
 `.markdown`, in any case, is refused. Markdown on standard input, or under another name, isn't
