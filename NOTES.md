@@ -1,8 +1,9 @@
 # Notes
 
 ## Rules that must always hold
-1. My wording, macrons and markup come out byte for byte. Tags are only added.
-2. Words that already have a language tag keep that language.
+1. My wording, macrons and markup come out byte for byte. Tags are only added, except that an
+   answer rewrites the spans of its run.
+2. Words that already have a language tag keep that language, unless it's a guess that's answered.
 3. A new tag never crosses another tag, and never lands inside a tag, a comment or a script.
 4. Running the command on its own output adds nothing.
 5. A spelling that both languages share, such as "take", follows the words around it.
@@ -11,6 +12,10 @@
 8. A page whose language is undecided gets the same spans and doubts as that page with no language
    on its `<html>` or `<body>`.
 9. A run that's refused for an empty input or for Markdown changes no file.
+10. An answer changes only the tags of the run that it was given for. Every other byte is as it would
+    be without answers.
+11. Running again on the result, with the same answers, changes nothing.
+12. The answers file is never changed, and a new list never replaces a speaker's answers.
 
 ## Other rules
 - Articles are HTML, whole or as a fragment, or XHTML. Other XML, such as TEI, is refused if it has
@@ -67,3 +72,11 @@
 - The list of doubts replaces the `--review` file on every run, even when it's empty. That file can't
   be the output, the article or an exact copy of the article. If it's a new file that turns out to
   be the output too, the run fails and leaves the list there.
+- In an answers file, a line that keeps its `?` is unanswered, whatever stands before the `?`. Every
+  line needs an excerpt with brackets, and a wrong line is refused even if it names another article.
+  A byte order mark may begin any line, as in lists that were joined.
+- A name with control characters also counts in the form that the list gives it.
+- Languages go to words as the command counts them: "take-away" is two, and a number is none.
+- An answered span whose words all get one language keeps its place, even around punctuation.
+- A `--review` file counts as answered even if the language before a `!` is misspelled, or the file
+  isn't UTF-8. One that can't be read is refused. So is printing the article to the answers file.
