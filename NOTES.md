@@ -69,9 +69,9 @@
 - A page is XHTML if it has an XML declaration or `<html xmlns>`, and then needs every end tag. Its
   doctype, comments and scripts end where XML ends them, and `<ā>` in it is a tag. It's refused if
   it has anything inside an element that should be empty, such as `<br>` or `<source>`.
-- The list of doubts replaces the `--review` file on every run, even when it's empty. That file can't
-  be the output, the article or an exact copy of the article. If it's a new file that turns out to
-  be the output too, the run fails and leaves the list there.
+- The list of doubts replaces the `--review` file, even when it's empty. That file can't have
+  answers, or be the output, the article or an exact copy of the article. If it's a new file that
+  turns out to be the output too, the run fails and leaves the list there.
 - In an answers file, a line that keeps its `?` is unanswered, whatever stands before the `?`. Every
   line needs an excerpt with brackets, and a wrong line is refused even if it names another article.
   A byte order mark may begin any line, as in lists that were joined.

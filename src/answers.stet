@@ -36,6 +36,14 @@ pub fn read(contents: [u8], names: [Text]) -> List<Entry> {
   entries
 }
 
+// Whether some line has `!` in place of a guess's `?`. A speaker's work counts even if `read` would
+// refuse it, as it does a misspelled language or a file that was saved as UTF-16.
+pub fn has_any(contents: [u8], names: [Text]) -> Bool {
+  known = as_listed(names)
+  text = contents.filter(byte => byte != 0).utf8_lossy()
+  text.split_in(ascii_set("\r\n")).any(line => split_line(line, known)?.is_answered == true)
+}
+
 // A list can't show a name's control characters.
 fn as_listed(names: [Text]) -> List<Text> {
   names + names.map(name => printf.replace_control_chars(name))

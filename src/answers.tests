@@ -72,6 +72,7 @@ test "a list reads back, whatever its name and its excerpts have in them" {
   excerpt: Text = each("[a]", "… see b:2: Māori! [a] or c:3: en? [d] …")
   list = review.listing(name, [Doubt { line: 7, guess: each(:maori, none), excerpt }])
   expect read(list, [name]) == [Entry { number: 1, line: 7, languages: [], excerpt }]
+  expect not has_any(list, [name])
 }
 
 test "any bytes are read or refused" (contents: List<u8>, name: Text) {
@@ -79,4 +80,16 @@ test "any bytes are read or refused" (contents: List<u8>, name: Text) {
     expect 1 <= e.number <= contents.count(byte => byte == '\n') + 1
     return
   }
+}
+
+test "a speaker's answer is noticed, even if it couldn't be read" {
+  line = each("b:1: Māori! [take]", "b:1: Maroi! [take]", "b:1:mi![take]", "b:1: mi!", "b:1: ! [a]")
+  expect has_any("a:1: English? [mate]{each("\n", "\r\n", "\r")}{line}", ["a"])
+  expect has_any(concat(["a:1: M", [0xe2], "ori! [take]"]), ["a"])
+  expect has_any("a:1: mi! [take]".bytes.flat_map(byte => [byte, 0]), ["a"])
+}
+
+test "no other exclamation mark is taken for an answer" {
+  line = each("", "Kia ora!", "12:30:45 done!", "a:1: Māori? Ae! [take]", "b!:1: Māori? [take]")
+  expect not has_any(line, ["a"])
 }

@@ -2,6 +2,7 @@
 import cli
 import io
 import system
+import ./answers
 import ./language { Language }
 import ./marking
 import ./markup { Malformed }
@@ -138,6 +139,22 @@ fn refuse_if_output(list: cli.File, out: cli.File?) {
   if saved_size(list) is not none { refuse_same(list, output, "also the output") }
 }
 
+fn refuse_if_answered(list: cli.File, names: [Text]) {
+  if saved_size(list) is none | some(0) { return }
+
+  contents = io.read(list.path()) catch e { fail unusable(e) }
+  if answers.has_any(contents, names) {
+    fail clash(list, "a list with a speaker's answers, which a new list mustn't replace")
+  }
+}
+
+// Returns the names that a list may have for the article.
+fn article_names(options: Options) -> List<Text> {
+  var names: List<Text> = [options.article?.text() else "-"]
+  if options.out is some(out) { names.push(out.text()) }
+  names
+}
+
 // A command that fails earlier in a pipe sends nothing, and `--out` may be an article's only copy.
 fn refuse_empty_input(options: Options, bytes: [u8]) {
   claim fails == (options.article?.path() is none and bytes.size == 0 and options.out is not none)
@@ -223,6 +240,7 @@ fn run(options: Options) {
   if options.review is some(list) {
     refuse_if_article(list, source)
     refuse_if_output(list, options.out)
+    refuse_if_answered(list, article_names(options))
     write(list.path(), listing)
 
     // Two names for a new file can't be compared until it exists.

@@ -65,6 +65,24 @@ test "the list never replaces the article, and the article waits for the list" w
   })
 }
 
+test "a new list never replaces one that has answers" with scenarios {
+  with_tool(() => {
+    for answered in ["in:1: Māori! [take]\n", "in:1: English? [a]\nother:2: Maroi! [take]"] {
+      write_file("list", answered)
+      for rest in ["", " -o in"] {
+        expect run_command("-m mi -e en in -r list{rest}")
+          == refusal(2, "list is a list with a speaker's answers, which a new list mustn't replace")
+      }
+
+      expect read_file("list") == answered and read_file("in") == article
+    }
+
+    write_file("list", "in:1: Māori? Kia ora! [take]\n")
+    expect run_command("-m mi -e en in -r list") == CommandResult { stdout: tagged }
+    expect read_file("list") == ""
+  })
+}
+
 test "every sample is learned from" with scenarios {
   with_tool(() => {
     write_file("more", "zzz zzz")
