@@ -23,10 +23,17 @@ pub data Stretch { start: Size, end: Size, parent: Int, scope: Scope }
 // Comments, and text that isn't prose, have no piece.
 pub type Piece = text(Stretch) | tag(Role) | fence
 
+pub data Extent { start: Size, end: Size }
+
+// A `<span>` that gives a doubtful language and says nothing else, as the command's own do.
+pub data GuessSpan { start_tag: Extent, end_tag: Extent }
+
 pub data Document {
   pieces: List<Piece> = [],
   page_tag: Text? = none,  // the page's default language as it's written, such as "en-NZ"
   is_xhtml: Bool = false,
+  guess_spans: List<GuessSpan> = [],
+  guessed_by: Map<Int, Size> = Map(),  // which of those gives a stretch's `parent` its language
 }
 
 // No two stretches overlap, and they come in the source's order.
@@ -247,6 +254,7 @@ fn Reader.read_start_tag(edit self) {
 
   is_verbatim = @innermost().is_verbatim or elements.is_verbatim(without_prefix(tag.name))
   scope = @scope_inside(tag)
+  if scope is :doubtful(_) { @note_guess(tag, start) }
   @open.push(Element { name: tag.name, start, scope, is_verbatim, is_xml })
   if elements.holds_raw_text(tag.name) { @skip_raw_text(tag.name) }
 }
@@ -265,9 +273,11 @@ fn Reader.note_next_page(edit self) {
   @has_page_ended = false
 }
 
+fn written_language(tag: html.Tag) -> Str? { tag.get("xml:lang") else tag.get("lang") }
+
 // Returns the scope that a start tag opens, and notes the page's default language.
 fn Reader.scope_inside(edit self, tag: html.Tag) -> Scope {
-  written = (tag.get("xml:lang") else tag.get("lang")) else return @innermost().scope
+  written = written_language(tag) else return @innermost().scope
   language = Language.of_tag(written)
   if is_page(tag.name, @open) and language is not none {
     @document.page_tag = written.trim()
@@ -280,6 +290,32 @@ fn Reader.scope_inside(edit self, tag: html.Tag) -> Scope {
   }
 
   if tag.get(review_attribute) is none { :tagged(language) } else { :doubtful(language) }
+}
+
+// Notes the guess span, if any, that makes a new element doubtful.
+fn Reader.note_guess(edit self, tag: html.Tag, start: Size) {
+  if written_language(tag) is none {
+    span = @document.guessed_by.get(@innermost().start) else return
+    @document.guessed_by[start] = span
+  } else if is_bare_span(tag) {
+    @document.guessed_by[start] = @document.guess_spans.size
+    start_tag = Extent { start, end: @at }
+    @document.guess_spans.push(GuessSpan { start_tag, end_tag: Extent { start: @at, end: @at } })
+  }
+}
+
+fn is_bare_span(tag: html.Tag) -> Bool {
+  tag.name == "span"
+    and tag.attributes.all(((name, _)) => name is "lang" | "xml:lang" or name == review_attribute)
+}
+
+// A span always has an end tag, or else the article is refused.
+fn Document.note_end_tag(edit self, element_start: Int, end_tag: Extent) {
+  claim @pieces == old @pieces
+
+  at = @guessed_by.get(element_start) else return
+  edit span = @guess_spans[at]
+  if span.start_tag.start == element_start { span.end_tag = end_tag }
 }
 
 // Returns the depth of the outermost element that `ends` picks, among the innermost ones that need
@@ -312,6 +348,10 @@ fn Reader.read_end_tag(edit self) {
   ) else panic("the document itself is always open")
   blocker = @open[depth]
   if blocker.name == name {
+    if blocker.scope is :doubtful(_) {
+      @document.note_end_tag(blocker.start, Extent { start, end: @at })
+    }
+
     // A browser puts what follows </body> or </html> in the elements that were open before it.
     if blocker.is_xml or not is_page(name, @open[..depth]) {
       @open.truncate(depth)

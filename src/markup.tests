@@ -204,3 +204,26 @@ test "tags that cross or don't match are refused" {
   expect read("<span/>a") fails Malformed { at: 0, fault: :never_closed("span") }
   expect read(`a<a href="b>c`) fails Malformed { at: 1, fault: :cut_off }
 }
+
+// Shows the tags of the guess span that gives each stretch its language.
+fn guessed_by(source: Str) -> List<Text> {
+  document = read(source)
+  document.pieces.filter_map(piece => {
+    :text(stretch) = piece else return none
+    at = document.guessed_by.get(stretch.parent) else return ""
+    GuessSpan { start_tag, end_tag } = document.guess_spans[at]
+    source[start_tag.start..start_tag.end] + source[end_tag.start..end_tag.end]
+  })
+}
+
+test "a guess span gives its language to all that's inside it, until another tag does" {
+  outer = "<span lang=mi data-review>"
+  inner = "<SPAN data-review='' xml:lang=fr>"
+  expect guessed_by("a{outer}b<span>c</span>{inner}d</SPAN ><i lang=en data-review>e</i>f</span>")
+    == ["", "{outer}</span>", "{outer}</span>", "{inner}</SPAN >", "", "{outer}</span>"]
+}
+
+test "a span that's sure, or has another attribute, isn't a guess span" {
+  attributes = each("lang=mi", "data-review", "lang=mi data-review class=x")
+  expect guessed_by("<span {attributes}>a</span>") == [""]
+}
