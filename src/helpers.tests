@@ -26,3 +26,13 @@ pub fn bracketed(source: Str, model: Model) -> Text {
     .replace(`<span lang="en">`, "[en ")
     .replace("</span>", "]")
 }
+
+// Spells out an article in which each span is shown in brackets, as `bracketed` shows it.
+pub fn spelled_out(shown: Str) -> Text {
+  shown
+    .replace("[mi? ", `<span lang="mi" data-review="">`)
+    .replace("[en? ", `<span lang="en" data-review="">`)
+    .replace("[mi ", `<span lang="mi">`)
+    .replace("[en ", `<span lang="en">`)
+    .replace("]", "</span>")
+}

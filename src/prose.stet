@@ -22,6 +22,13 @@ pub data Prose {
 
 pub fn Prose.written(self, word: Word) -> Str { @text[word.start..word.end] }
 
+// Returns the first and last words that have a letter in the source from `start` to `end`.
+pub fn Prose.words_between(self, start: Size, end: Size) -> (Size, Size)? {
+  from = @fragments.partition_point(fragment => fragment.start < start)
+  to = @fragments.partition_point(fragment => fragment.start < end)
+  if from < to { (@fragments[from].word, @fragments[to - 1].word) } else { none }
+}
+
 // Returns the form in which words are compared. It ignores case, digits, soft hyphens and how a
 // macron was typed, but not the macron itself: "māte" isn't "mate".
 pub fn spelling(written: Str) -> Text {

@@ -12,7 +12,7 @@ const context_words = 5
 pub data Doubt { line: Int, guess: Language?, excerpt: Text }
 
 // The words from `first` to `last`, inclusive.
-data Run { first: Size, last: Size, guess: Language? }
+pub data Run { first: Size, last: Size, guess: Language? }
 
 spec fn lists(doubt: Doubt, run: Run, article: Prose) -> Bool {
   doubt.guess == run.guess and shows(doubt.excerpt.bytes, run, article)
@@ -51,7 +51,7 @@ spec fn is_in_run(at: Int, runs: [Run]) -> Bool {
   any run in runs { run.first <= at <= run.last }
 }
 
-fn doubtful_runs(words: [Word]) -> List<Run> {
+pub fn doubtful_runs(words: [Word]) -> List<Run> {
   // Every doubtful word is in a run, no other word is, and none is in two.
   claim every at in 0..words.size {
     if words[at].scope is :doubtful(_) { is_in_run(at, result) }
