@@ -19,7 +19,11 @@ pub fn demo_model() -> Model { model_of(maori_sample, english_sample) }
 
 // Tags an article, and shows each new span in brackets, as in "[mi te reo]".
 pub fn bracketed(source: Str, model: Model) -> Text {
-  marking.mark(source, model).text
+  in_brackets(marking.mark(source, model).text)
+}
+
+pub fn in_brackets(article: Str) -> Text {
+  article
     .replace(`<span lang="mi" data-review="">`, "[mi? ")
     .replace(`<span lang="en" data-review="">`, "[en? ")
     .replace(`<span lang="mi">`, "[mi ")

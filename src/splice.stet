@@ -1,4 +1,4 @@
-// Adds tags to an article. This is the only code that builds the output.
+// Adds and replaces tags in an article. This is the only code that builds the output.
 
 // `at` is a position in the source.
 pub data Insertion { at: Size, tag: List<u8> }
@@ -26,6 +26,21 @@ pub fn insert_all(source: [u8], insertions: [Insertion]) -> List<u8> {
     output.extend(source[copied..insertion.at])
     output.extend(insertion.tag)
     copied = insertion.at
+  }
+
+  output.extend(source[copied..])
+  output
+}
+
+// `tag` takes the place of the source from `start` to `end`. Either may be empty.
+pub data Replacement { start: Size, end: Size, tag: List<u8> }
+
+pub fn replace_all(source: [u8], replacements: [Replacement]) -> List<u8> {
+  var output = List<u8>(), copied = 0
+  for replacement in replacements {
+    output.extend(source[copied..replacement.start])
+    output.extend(replacement.tag)
+    copied = replacement.end
   }
 
   output.extend(source[copied..])

@@ -56,7 +56,7 @@ pub fn around(chosen: [Span], fragments: [Fragment], document: Document) -> List
   insertions
 }
 
-fn start_tag(document: Document, verdict: Verdict) -> Text {
+pub fn start_tag(document: Document, verdict: Verdict) -> Text {
   claim is_start_tag(result.bytes, verdict, document)
 
   code = code_for(document, verdict.language)

@@ -1,0 +1,92 @@
+// Rewrites the spans of the runs that a speaker has answered.
+import ./context { Verdict }
+import ./fitting { Decision }
+import ./language { Language }
+import ./markup { Document, Extent, GuessSpan }
+import ./prose { Prose }
+import ./review { Run }
+import ./spans
+import ./splice { Replacement }
+import ./tags
+
+// The words from `first` to `last`, inclusive, which are all of `run` or a part with one language.
+pub data Phrase { first: Size, last: Size, language: Language, run: Run }
+
+// Returns the longest phrases, in the article's order.
+pub fn phrases_of(decisions: [Decision]) -> List<Phrase> {
+  var phrases = List<Phrase>()
+  for decision in decisions {
+    var first = decision.run.first
+    for same in decision.languages.chunks_by(language => language) {
+      last = if decision.languages.size == 1 { decision.run.last } else { first + same.size - 1 }
+      phrases.push(Phrase { first, last, language: same[0], run: decision.run })
+      first = last + 1
+    }
+  }
+
+  phrases.sort_by_int(phrase => phrase.first)
+  phrases
+}
+
+pub fn phrase_at(phrases: [Phrase], word: Size) -> Phrase? {
+  phrase = try phrases.get(phrases.partition_point(each => each.last < word))
+  if phrase.first <= word <= phrase.last { phrase } else { none }
+}
+
+// What becomes of a guess span.
+type Fate = kept | settled(Language) | split
+
+fn fate_of(span: GuessSpan, phrases: [Phrase], article: Prose) -> Fate {
+  (first, last) = article.words_between(span.start_tag.end, span.end_tag.start) else return :kept
+  phrase = phrase_at(phrases, first) else return :kept
+  if last > phrase.run.last { return :kept }
+  if last > phrase.last { :split } else { :settled(phrase.language) }
+}
+
+// Returns the changes in the source's order.
+pub fn changes(phrases: [Phrase], document: Document, article: Prose) -> List<Replacement> {
+  fates = document.guess_spans.map(span => fate_of(span, phrases, article))
+  var found = new_spans(fates, phrases, document, article)
+  for at, span in document.guess_spans {
+    match fates[at] {
+      :kept => {}
+      :settled(language) => {
+        found.push(replacing(span.start_tag, tags.start_tag(document, sure(language))))
+        found.push(replacing(span.end_tag, "</span>"))
+      }
+      :split => {
+        found.push(replacing(span.start_tag, ""))
+        found.push(replacing(span.end_tag, ""))
+      }
+    }
+  }
+
+  // The sort is stable, so a new tag stays before an old one that begins at the same place.
+  found.sort_by_int(change => change.start)
+  found
+}
+
+fn sure(language: Language) -> Verdict { Verdict { language, is_doubtful: false } }
+
+fn replacing(old_tag: Extent, tag: Str) -> Replacement {
+  Replacement { start: old_tag.start, end: old_tag.end, tag: copy tag.bytes }
+}
+
+// Tags the words of the spans that are split. Each of those is a parent, so none is merged.
+fn new_spans(
+  fates: [Fate],
+  phrases: [Phrase],
+  document: Document,
+  article: Prose,
+) -> List<Replacement> {
+  verdicts: List<Verdict?> = article.fragments.map(fragment => {
+    span = try document.guessed_by.get(fragment.parent)
+    if fates[span] != :split { return none }
+
+    phrase = phrase_at(phrases, fragment.word) else panic("all of a split span is answered")
+    sure(phrase.language)
+  })
+
+  tags.around(spans.plan(article.fragments, verdicts), article.fragments, document)
+    .map(insertion => Replacement { start: insertion.at, end: insertion.at, tag: insertion.tag })
+}

@@ -1,0 +1,54 @@
+import ./helpers { in_brackets, prose_of, spelled_out }
+
+// Settles an article that's already tagged, and checks that a second run changes nothing.
+fn settle_with(shown: Str, lines: [Str]) -> Settled {
+  text = spelled_out(shown)
+  entries = answers.read(lines.map(line => "a:{line}\n").join(""), ["a"])
+  once = settle(Marked { text, doubts: review.find_doubts(text, prose_of(text)) }, entries)
+  expect settle(once.article, entries).article == once.article
+  once
+}
+
+fn settled(shown: Str, lines: [Str]) -> Text { in_brackets(settle_with(shown, lines).article.text) }
+
+test "each span of an answered run is made sure, and none is merged" {
+  expect settled("[mi te] [en? take] <b>[en? me]</b> [mi te]", ["1: mi! te [take me] te"])
+    == "[mi te] [mi take] <b>[mi me]</b> [mi te]"
+  expect settled("[en? a] [en? b c] [en? d]", ["1: mi mi en en! [a b c d]"])
+    == "[mi a] [mi b] [en c] [en d]"
+}
+
+test "a span with one language keeps its place, however its tags were written" {
+  article = "<SPAN data-review lang=fr>“<b>take</b> <img> me”</SPAN >"
+  expect settled(article, ["1: {each("mi", "mi mi")}! [take me]"]) == "[mi “<b>take</b> <img> me”]"
+}
+
+test "a span with two languages is split as any run is" {
+  expect settled("[en? “a, b <i>c d</i> 1 e <img> f!”]", ["1: mi mi mi en en en! [a, b c d 1 e f]"])
+    == "“[mi a, b] <i>[mi c] [en d]</i> 1 [en e] <img> [en f]!”"
+  expect settled("[en? a wha<b>ka b</b>]", ["1: en mi en! [a whaka b]"])
+    == "[en a] [mi wha]<b>[mi ka] [en b]</b>"
+}
+
+test "spans that lie inside each other are all rewritten" {
+  expect settled("[mi? [en? take]]", ["1: mi! [take]"]) == "[mi [mi take]]"
+  expect settled("[en? a b[en? c d]e f]", ["1: mi en en mi! [a bc de f]"])
+    == "[mi a] [en b][en c d][en e] [mi f]"
+  expect settled("[mi? a [en? b]]", ["1: mi! a [b]"]) == "[mi? a [mi b]]"
+  expect settled("[mi? [en? a] b]", ["1: mi! [a] b"]) == "[mi? [mi a] b]"
+}
+
+test "an answer gets the page's code, and xml:lang in XHTML" {
+  page = `<html xmlns="x" lang="en-NZ">`
+  english = `<span lang="en-NZ" xml:lang="en-NZ">`
+  maori = `<span lang="mi" xml:lang="mi">`
+  expect settled("{page}<p>[mi? a]</p><p>[mi? b c]</p></html>", ["1: en! [a]", "1: en mi! [b c]"])
+    == "{page}<p>{english}a]</p><p>{english}b] {maori}c]</p></html>"
+}
+
+test "an answer sways no other word, and only the remaining doubts are listed" {
+  once = settle_with("[mi? take] [en? me]", ["1: en! [take] me", "2: mi! [take]"])
+  expect in_brackets(once.article.text) == "[en take] [en? me]"
+  expect review.listing("a", once.article.doubts) == "a:1: English? take [me]\n"
+  expect once.unused == [Unused { number: 2, reason: :no_doubt }]
+}
