@@ -1,8 +1,9 @@
 // The langmarks command: reads the samples and an article, and writes the article with its tags.
 import cli
 import io
+import printf
 import system
-import ./answers
+import ./answers { Entry }
 import ./language { Language }
 import ./marking
 import ./markup { Malformed }
@@ -10,6 +11,7 @@ import ./model { Lessons, Model }
 import ./position { Position }
 import ./prose
 import ./review
+import ./settling { Settled }
 
 // Files change only through `write`, which saves all of a file or none of it.
 claim never uses files except [files.read, io.save_or_print]
@@ -23,6 +25,7 @@ data Options {
   english: Samples,          // approved English writing to learn from
   out: cli.File?,            // where to save the tagged article, which may be ARTICLE itself
   review: cli.File?,         // where to list the doubtful runs, or else standard error
+  answers: cli.File?,        // a list of doubts in which a speaker has answered some with "!"
 }
 
 type Samples = List<cli.File> where it.size > 0, "at least one sample is needed"
@@ -32,7 +35,8 @@ Options is cli.Cli {
   maori as "-m --maori FILE",
   english as "-e --english FILE",
   out as "-o --out FILE",
-  review as "-r --review FILE"
+  review as "-r --review FILE",
+  answers as "-a --answers FILE"
 }
 
 table Trouble | exit_code: u8 {
@@ -112,6 +116,14 @@ fn refuse_overwrites(options: Options) {
   if options.article?.path() is some(article) {
     refuse_same(options.review, article, "the article")
   }
+
+  if options.answers is some(file) {
+    refuse_same(options.out, file.path(), "the answers file")
+    refuse_same(options.review, file.path(), "the answers file")
+    if options.out is none and saved_size(file) is not none {
+      refuse_same(file, "/dev/stdout", "the answers file, and also the output")
+    }
+  }
 }
 
 fn refuse_same(target: cli.File?, other: Path, description: Str) {
@@ -153,6 +165,33 @@ fn article_names(options: Options) -> List<Text> {
   var names: List<Text> = [options.article?.text() else "-"]
   if options.out is some(out) { names.push(out.text()) }
   names
+}
+
+// Returns the lines of the answers file that name the article.
+fn read_answers(options: Options) -> List<Entry> {
+  file = options.answers else return []
+  contents = io.reader(file.path()).read_all() catch e {
+    fail Failure { trouble: :bad_files, message: "the answers can't be read: {e}" }
+  }
+
+  answers.read(contents, article_names(options)) catch e {
+    fail Failure { trouble: :bad_text, message: "{file.text()}:{e.number}: {e.mistake.message}" }
+  }
+}
+
+fn report_unused(file: cli.File, name: Str, entries: [Entry], settled: Settled) {
+  lines: List<Text> = if entries.is_empty() and not settled.article.doubts.is_empty() {
+    ["{file.text()}: no line names {name}, so none of its doubts was answered"]
+  } else {
+    settled.unused.map(
+      each => "{file.text()}:{each.number}: unused answer: {each.reason.message()}"
+    )
+  }
+
+  report = lines.map(line => printf.replace_control_chars(line) + "\n").join("")
+  if not report.is_empty() and Stderr.write(report) is not :done {
+    fail Failure { trouble: :not_written, message: "the unused answers couldn't be shown" }
+  }
 }
 
 // A command that fails earlier in a pipe sends nothing, and `--out` may be an article's only copy.
@@ -203,22 +242,28 @@ fn run(options: Options) {
     }
   }
 
+  // What's settled is the tagged article, and without `--answers` it stays just as it is.
+  claim before settling.settle(tagged, _) { marking.mark(_, _) returned tagged }
+  claim after settling.settle(tagged, _) returned settled {
+    options.answers is not none or settled.article == tagged
+  }
+
   // All that's written is the whole tagged article and its list, each where it was asked for.
   claim before write(path, text) {
-    any marking.mark(_, _) returned marked {
-      (path == options.out?.path() and text == marked.text)
+    any settling.settle(_, _) returned settled {
+      (path == options.out?.path() and text == settled.article.text)
         or (options.review is some(list)
           and path == list.path()
-          and review.listing(_, marked.doubts) returned text)
+          and review.listing(_, settled.article.doubts) returned text)
     }
   }
 
   // A run that succeeds has written the article, and has saved or shown its list.
   claim if succeeds {
-    any marking.mark(_, _) returned marked {
-      write(options.out?.path(), marked.text) returned _
+    any settling.settle(_, _) returned settled {
+      write(options.out?.path(), settled.article.text) returned _
         and any review.listing(_, doubts) returned listing {
-          doubts == marked.doubts and match options.review {
+          doubts == settled.article.doubts and match options.review {
             some(list) => write(list.path(), listing) returned _
             none => doubts.is_empty() or Stderr.write(listing) returned :done
           }
@@ -229,12 +274,14 @@ fn run(options: Options) {
   name = options.article?.text() else "-"
   refuse_markdown(name)
   refuse_overwrites(options)
+  entries = read_answers(options)
   model = train(options)
   bytes = read_article(options.article?.path())
   refuse_empty_input(options, bytes)
   source = decode(bytes, name)
   marked = marking.mark(source, model) catch e { fail locate(e, name, source) }
-  listing = review.listing(options.out?.text() else name, marked.doubts)
+  settled = settling.settle(marked, entries)
+  listing = review.listing(options.out?.text() else name, settled.article.doubts)
 
   // The list is saved first, so that the article is unchanged if that fails.
   if options.review is some(list) {
@@ -247,7 +294,8 @@ fn run(options: Options) {
     refuse_if_output(list, options.out)
   }
 
-  write(options.out?.path(), marked.text)
+  write(options.out?.path(), settled.article.text)
+  if options.answers is some(file) { report_unused(file, name, entries, settled) }
   if options.review is none and not listing.is_empty() and Stderr.write(listing) is not :done {
     fail Failure { trouble: :not_written, message: "the list of doubts couldn't be shown" }
   }

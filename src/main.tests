@@ -3,7 +3,7 @@ import server/scenarios {
   CommandResult, check_all_or_nothing, check_concurrent, read_file, run_command, start_command,
   write_file,
 }
-import ./helpers { english_sample, maori_sample }
+import ./helpers { english_sample, maori_sample, spelled_out }
 
 const article = "<p>He aha te take?</p>\n"
 const tagged = `<p><span lang="mi">He aha te take</span>?</p>` + "\n"
@@ -154,6 +154,158 @@ test "a sample whose language is undecided teaches its words" with scenarios {
   })
 }
 
+// Runs the command on take.html, with the short samples and answers.txt.
+fn answer(page: Str, list: Str, rest: Str = "take.html") -> CommandResult {
+  write_file("mi.txt", short_maori)
+  write_file("en.txt", short_english)
+  write_file("take.html", page)
+  write_file("answers.txt", list)
+  result = run_command("-m mi.txt -e en.txt -a answers.txt {rest}", input: page)
+  expect read_file("answers.txt") == list
+  result
+}
+
+test "answers settle an article, whether or not it has been tagged" with scenarios {
+  with_tool(() => {
+    page =
+      "<h1>take</h1>\n<p>They take the boat. He aha te take?</p>\n<h2>take</h2>\n<h3>take</h3>\n"
+    list =
+      "take.html:1: Māori! [take]\ntake.html:3: English! [take]\ntake.html:4: English? [take]\n"
+    expected = CommandResult {
+      stdout: spelled_out(
+        "<h1>[mi take]</h1>\n<p>[en They take the boat]. [mi He aha te take]?</p>\n"
+          + "<h2>[en take]</h2>\n<h3>[en? take]</h3>\n"
+      ),
+      stderr: "take.html:4: English? [take]\n",
+    }
+
+    expect answer(page, list) == expected
+    expect answer(run_on(page).stdout, list) == expected
+    expect answer(expected.stdout, list).stdout == expected.stdout
+  })
+}
+
+test "answers for standard input settle XHTML in the page's own code" with scenarios {
+  with_tool(() => {
+    start = `<html xmlns="http://www.w3.org/1999/xhtml" lang="en-NZ"><body>`
+    en = `<span lang="en-NZ" xml:lang="en-NZ">`
+    page = "{start}\n<p>{en}They</span> "
+      + `<span lang="mi" xml:lang="mi" data-review="">take</span> `
+      + `<b><span data-review='' xml:lang="mi" lang="mi">me</span> `
+      + "{en}home</span></b>.</p>\n<h2>take</h2>\n</body></html>\n"
+    list = "\u{feff}-:2: EN! They [take me] home  \r\n\r\n-:3: maori! [take]\r\n"
+    expect answer(page, list, "") == CommandResult {
+      stdout: "{start}\n<p>{en}They</span> {en}take</span> <b>{en}me</span> {en}home</span></b>.</p>\n"
+        + `<h2><span lang="mi" xml:lang="mi">take</span></h2>`
+        + "\n</body></html>\n",
+    }
+  })
+}
+
+test "an answer may give each word its own language" with scenarios {
+  with_tool(() => {
+    page = "<p>[mi Kua] [en? rite. I] [en hope so].</p>\n<p>[en? He <b>rite, a</b> mate]</p>\n"
+    list = "take.html:1: Māori English! Kua [rite. I] hope so\n"
+      + "take.html:2: mi mi en en! [He rite, a mate]\n"
+    expect answer(spelled_out(page), list) == CommandResult {
+      stdout: spelled_out(
+        "<p>[mi Kua] [mi rite]. [en I] [en hope so].</p>\n"
+          + "<p>[mi He] <b>[mi rite], [en a]</b> [en mate]</p>\n"
+      ),
+    }
+  })
+}
+
+test "lines that look alike go in order, and another article's are passed over" with scenarios {
+  with_tool(() => {
+    list = "other.html:1: Māori! [take]\ntake.html:1: English? [take]\n"
+      + "take.html:1: Māori! [take]\ntake.html:1: English! [take]\n"
+    expect answer("<table><tr><td>take</td><td>take</td><td>take</td></tr></table>\n", list)
+      == CommandResult {
+        stdout: spelled_out(
+          "<table><tr><td>[en? take]</td><td>[mi take]</td><td>[en take]</td></tr></table>\n"
+        ),
+        stderr: "take.html:1: English? [take]\n",
+      }
+  })
+}
+
+test "each unused answer is reported, even with --review, and the others apply" with scenarios {
+  with_tool(() => {
+    kept = "<p><i lang=\"en\" data-review=\"\">take</i></p>\n<p>[en? take me]</p>\n"
+    page = "<h1>take</h1>\n<p>take</p><p>take</p>\n{kept}<h2>take</h2>\n<h3>take</h3>\n"
+    list = "take.html:1: Māori! [take]\ntake.html:2: Māori! [take]\ntake.html:3: Māori! [take]\n"
+      + "take.html:4: mi mi en! [take me]\ntake.html:5: Māori! te [take]\n"
+      + "take.html:7: Māori! [take]\n"
+    expect answer(spelled_out(page), list, "take.html -r list") == CommandResult {
+      stdout: spelled_out(
+        "<h1>[mi take]</h1>\n<p>[en? take]</p><p>[en? take]</p>\n{kept}"
+          + "<h2>[en? take]</h2>\n<h3>[en? take]</h3>\n"
+      ),
+      stderr: "answers.txt:2: unused answer: it fits no doubt, since its line number and excerpt "
+        + "belong to 1 line but 2 doubts\n"
+        + "answers.txt:3: unused answer: its run is doubtful through an editor's own markup\n"
+        + "answers.txt:4: unused answer: it has 3 languages for 2 words\n"
+        + "answers.txt:5: unused answer: it fits no doubt\n"
+        + "answers.txt:6: unused answer: it fits no doubt\n",
+    }
+
+    expect read_file("list")?.lines().size == 6
+  })
+}
+
+test "a line may name the article or the output, and it's said if none does" with scenarios {
+  with_tool(() => {
+    list = "take.html:1: mi! [take]\nout:2: en! [take]\n"
+    expect answer("<p>take\n<p>take", list, "take.html -o out") == CommandResult {}
+    expect read_file("out") == spelled_out("<p>[mi take]\n<p>[en take]")
+
+    expect answer("<p>take", list, "./take.html -r list") == CommandResult {
+      stdout: spelled_out("<p>[en? take]"),
+      stderr: "answers.txt: no line names ./take.html, so none of its doubts was answered\n",
+    }
+
+    expect answer("<p>take", "take.html:1: English? [take]", "take.html -r list").stderr == ""
+    expect answer(article, "") == CommandResult { stdout: tagged }
+  })
+}
+
+test "answers that can't be read are refused, and nothing is written" with scenarios {
+  with_tool(() => {
+    list = "take.html:1: Māori! [take]\ntake.html:2: Maroi! [take]\n"
+    for rest in ["take.html", "take.html -o out -r list"] {
+      expect answer("<h1>take</h1>\n<h2>take</h2>\n", list, rest)
+        == refusal(1, "answers.txt:2: expected Māori, Maori, mi, English or en before the !")
+    }
+
+    expect run_command("-m mi -e en in --answers out -o out -r list")
+      == refusal(2, `the answers can't be read: "out": no such file or folder`)
+    expect read_file("out") is none and read_file("list") is none
+  })
+}
+
+test "the answers file is never written, even if it has no answer yet" with scenarios {
+  with_tool(() => {
+    list = "take.html:1: English? [take]\n"
+    for rest in ["-o ./answers.txt -r new", "-r ./answers.txt -o new"] {
+      expect answer("<h1>take</h1>", list, "take.html {rest}")
+        == refusal(2, "./answers.txt is the answers file")
+    }
+
+    expect read_file("new") is none
+  })
+}
+
+test "answers that were given as --review by mistake can still be used" with scenarios {
+  with_tool(() => {
+    write_file("in", "<h1>take</h1>\n")
+    write_file("list", "in:1: Māori! [take]\n")
+    expect run_command("-m mi -e en in -r list").exit_code == 2
+    expect run_command("-m mi -e en in -a list")
+      == CommandResult { stdout: spelled_out("<h1>[mi take]</h1>\n") }
+  })
+}
+
 test "text that can't be used is refused, and nothing is written" with scenarios {
   with_tool(() => {
     write_file("crossed", "<p>\nā <b><i>x</b></i>")
@@ -258,6 +410,14 @@ test "a sample is never overwritten" with scenarios {
 
 test "whatever fails, an article that's tagged in place is the old one or the new" with scenarios {
   with_tool(() => check_all_or_nothing("-m mi -e en in -o in"))
+}
+
+test "whatever fails, an article that's settled in place is the old one or the new" with scenarios {
+  with_tool(() => {
+    write_file("in", spelled_out("[en? take me]"))
+    write_file("list", "in:1: mi en! [take me]")
+    check_all_or_nothing("-m mi -e en in -o in -a list")
+  })
 }
 
 test "two runs on one article act as if one ran after the other" with scenarios {

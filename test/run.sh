@@ -68,6 +68,30 @@ false | expect_exit 1 "$PROGRAM" -m mi -e en -o in
 expect_text err empty
 diff expected in
 
+# The answers file is never written, by any name.
+echo '<h1>take</h1>' > asked
+echo 'asked:1: English! [take]' > said
+cp said original
+ln -s said link-to-said
+ln said hard-link-to-said
+for name in link-to-said hard-link-to-said; do
+  for options in "-a said -o $name" "-a said -r $name" "-a $name -o said" "-r $name"; do
+    expect_exit 2 "$PROGRAM" -m mi -e en asked $options
+    expect_text err answers
+  done
+done
+expect_exit 2 sh -c '"$PROGRAM" -m mi -e en asked -a said >> said'
+expect_text err answers
+cmp original said
+
+# Answers may come through a pipe, and a list may still go to one, or to a log.
+cat said | expect_exit 0 "$PROGRAM" -m mi -e en asked -a /dev/stdin
+expect_text out '<h1><span lang="en">take</span></h1>'
+"$PROGRAM" -m mi -e en asked -o tagged -r /dev/stdout | grep -qF '[take]'
+echo earlier > log
+"$PROGRAM" -m mi -e en asked -o tagged -r /dev/stderr 2>> log
+expect_text log '[take]'
+
 # A list that can't be shown is lost output, like any other.
 echo '<h1>take</h1>' > doubtful
 expect_exit 3 sh -c '"$PROGRAM" -m mi -e en doubtful -o tagged 2> /dev/full'
