@@ -80,3 +80,8 @@
 - An answered span whose words all get one language keeps its place, even around punctuation.
 - A `--review` file counts as answered even if the language before a `!` is misspelled, or the file
   isn't UTF-8. One that can't be read is refused. So is printing the article to the answers file.
+- Taking out an old tag could join the text around it, end a paragraph, or bring a doubt to another
+  answer's line. Just then, every rewritten tag keeps its line breaks, and a span that's split stays
+  as a plain `<span>` around the new ones.
+- An answer can join two words that touch, as in `<i lang="mi">iwi</i>s`, and so change an excerpt
+  nearby. If another answer would then fit on a second run, all of them are reported as unused.

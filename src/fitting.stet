@@ -15,6 +15,7 @@ pub type Reason =
   | counts_differ(lines: Int, doubts: Int)
   | wrong_count(languages: Int, words: Int)
   | editors_markup
+  | unstable
 
 pub fn Reason.message(self) -> Text {
   match self {
@@ -24,15 +25,18 @@ pub fn Reason.message(self) -> Text {
     :wrong_count(languages, words) =>
       "it has {languages} languages for {words.with_noun("word", "words")}"
     :editors_markup => "its run is doubtful through an editor's own markup"
+    :unstable =>
+      "these answers would join words, so that a second run would change the article again"
   }
 }
 
 // Both lists are in the order of the answers.
 pub data Fit { decisions: List<Decision> = [], unused: List<Unused> = [] }
 
-pub fn fit(entries: [Entry], source: Str, document: Document, article: Prose) -> Fit {
+// `doubts` are all of the article's.
+pub fn fit(entries: [Entry], doubts: [Doubt], document: Document, article: Prose) -> Fit {
   runs = review.doubtful_runs(article.words)
-  pairings = pair_up(entries, review.find_doubts(source, article))
+  pairings = pair_up(entries, doubts)
   var found = Fit {}
   for at, entry in entries {
     Entry { number, languages, .. } = entry

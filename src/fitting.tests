@@ -3,7 +3,8 @@ import ./helpers { prose_of, spelled_out }
 fn fit_of(shown: Str, lines: [Str]) -> Fit {
   source = spelled_out(shown)
   entries = answers.read(lines.map(line => "a:{line}\n").join(""), ["a"])
-  fit(entries, source, markup.read(source), prose_of(source))
+  article = prose_of(source)
+  fit(entries, review.find_doubts(source, article), markup.read(source), article)
 }
 
 // Returns the number of each answer that's used, and the position of its run's first word.

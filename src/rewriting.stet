@@ -43,22 +43,29 @@ fn fate_of(span: GuessSpan, phrases: [Phrase], article: Prose) -> Fate {
   if last > phrase.last { :split } else { :settled(phrase.language) }
 }
 
+pub type Style =
+  | tidy      // just as the command writes sure words
+  | cautious  // an old tag keeps its line breaks, and a span that's split stays as a plain <span>
+
 // Returns the changes in the source's order.
-pub fn changes(phrases: [Phrase], document: Document, article: Prose) -> List<Replacement> {
+pub fn changes(
+  source: Str,
+  document: Document,
+  article: Prose,
+  phrases: [Phrase],
+  style: Style,
+) -> List<Replacement> {
   fates = document.guess_spans.map(span => fate_of(span, phrases, article))
   var found = new_spans(fates, phrases, document, article)
   for at, span in document.guess_spans {
-    match fates[at] {
-      :kept => {}
-      :settled(language) => {
-        found.push(replacing(span.start_tag, tags.start_tag(document, sure(language))))
-        found.push(replacing(span.end_tag, "</span>"))
-      }
-      :split => {
-        found.push(replacing(span.start_tag, ""))
-        found.push(replacing(span.end_tag, ""))
-      }
+    (start_tag, end_tag): (Text, Text) = match fates[at] {
+      :kept => continue
+      :settled(language) => (tags.start_tag(document, sure(language)), "</span>")
+      :split => if style == :tidy { ("", "") } else { ("<span>", "</span>") }
     }
+
+    found.push(replacing(source, span.start_tag, start_tag, style))
+    found.push(replacing(source, span.end_tag, end_tag, style))
   }
 
   // The sort is stable, so a new tag stays before an old one that begins at the same place.
@@ -68,8 +75,12 @@ pub fn changes(phrases: [Phrase], document: Document, article: Prose) -> List<Re
 
 fn sure(language: Language) -> Verdict { Verdict { language, is_doubtful: false } }
 
-fn replacing(old_tag: Extent, tag: Str) -> Replacement {
-  Replacement { start: old_tag.start, end: old_tag.end, tag: copy tag.bytes }
+fn replacing(source: [u8], old_tag: Extent, new_tag: Str, style: Style) -> Replacement {
+  Extent { start, end } = old_tag
+  if style == :tidy { return Replacement { start, end, tag: new_tag.bytes } }
+
+  line_breaks = source[start..end].filter(byte => byte is '\r' | '\n')
+  Replacement { start, end, tag: concat([new_tag.trim_suffix(">"), line_breaks, ">"]) }
 }
 
 // Tags the words of the spans that are split. Each of those is a parent, so none is merged.

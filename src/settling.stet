@@ -2,10 +2,10 @@
 import ./answers { Entry }
 import ./fitting { Unused }
 import ./marking { Marked }
-import ./markup
-import ./prose
+import ./markup { Scope }
+import ./prose { Prose }
 import ./review
-import ./rewriting
+import ./rewriting { Phrase, Style }
 import ./splice
 
 pub data Settled { article: Marked, unused: List<Unused> = [] }
@@ -15,13 +15,46 @@ pub fn settle(take tagged: Marked, entries: [Entry]) -> Settled {
 
   document = markup.read(tagged.text) catch _ { panic("a tagged article has been read back") }
   article = prose.split(tagged.text, document)
-  fit = fitting.fit(entries, tagged.text, document, article)
+  fit = fitting.fit(entries, tagged.doubts, document, article)
   if fit.decisions.is_empty() { return Settled { article: tagged, unused: fit.unused } }
 
-  changes = rewriting.changes(rewriting.phrases_of(fit.decisions), document, article)
-  text = splice.replace_all(tagged.text, changes).into_text()
-    else panic("a tag goes between two characters")
-  after = prose.split(text, markup.read(text) catch _ { panic("new tags nest with the old ones") })
+  // Taking out a tag can join the text around it, or move a doubt to another answer's line.
+  phrases = rewriting.phrases_of(fit.decisions)
+  for style in Style.all {
+    changes = rewriting.changes(tagged.text, document, article, phrases, style)
+    text = splice.replace_all(tagged.text, changes).into_text()
+      else panic("a tag goes between two characters")
+    if read_back(text, article, phrases, entries) is some(settled) {
+      return Settled { article: settled, unused: fit.unused }
+    }
+  }
+
+  held_back = fit.decisions.map(decision => Unused { number: decision.number, reason: :unstable })
+  Settled { article: tagged, unused: (fit.unused + held_back).sorted_by(each => each.number) }
+}
+
+// Reads the result as a second run would. It's none if anything but the answered words' language
+// has changed, or if that run would have an answer to use.
+fn read_back(take text: Text, before: Prose, phrases: [Phrase], entries: [Entry]) -> Marked? {
+  document = markup.read(text) catch _ { return none }
+  after = prose.split(text, document)
+  if after.text != before.text or not has_right_languages(after, before, phrases) { return none }
+
   doubts = review.find_doubts(text, after)
-  Settled { article: Marked { text, doubts }, unused: fit.unused }
+  if not fitting.fit(entries, doubts, document, after).decisions.is_empty() { return none }
+  Marked { text, doubts }
+}
+
+// Words are matched by their place in the text, since two that touch become one if their languages
+// come to agree.
+fn has_right_languages(after: Prose, before: Prose, phrases: [Phrase]) -> Bool {
+  var next = 0
+  for at, word in before.words {
+    while after.words.get(next) is some(passed) and passed.end <= word.start { next += 1 }
+    answer = rewriting.phrase_at(phrases, at)
+    expected: Scope = if answer is some(phrase) { :tagged(phrase.language) } else { word.scope }
+    if after.words.get(next)?.scope != expected { return false }
+  }
+
+  after.words.all(word => word.scope != :untagged)
 }

@@ -52,3 +52,31 @@ test "an answer sways no other word, and only the remaining doubts are listed" {
   expect review.listing("a", once.article.doubts) == "a:1: English? take [me]\n"
   expect once.unused == [Unused { number: 2, reason: :no_doubt }]
 }
+
+test "a tag's line breaks go, unless that would bring a doubt to another answer's line" {
+  broken = "<p><span lang=en\r\ndata-review>take</span\n>\n"
+  expect settled("{broken}<p>[en? mate]", ["2: mi! [take]"]) == "<p>[mi take]\n<p>[en? mate]"
+  expect settled("{broken}<p>[en? take]", ["2: mi! [take]"])
+    == "<p><span lang=\"mi\"\r\n>take</span\n>\n<p>[en? take]"
+}
+
+test "a span that's split stays as a plain one, if the text around its tags would join" {
+  expect settled("&[en? #97; b c]", ["1: mi en! [b c]"]) == "&<span>#97; [mi b] [en c]]"
+  expect settled("<[en? /1 b c]", ["1: mi en! [b c]"]) == "<<span>/1 [mi b] [en c]]"
+  expect settled("<[en? ?1 b c]>", ["1: mi en! [b c]"]) == "<<span>?1 [mi b] [en c]]>"
+}
+
+test "a span that's split stays as a plain one, if a block in it would end the paragraph" {
+  expect settled("<div lang=mi><p lang=fr>[en? a b<hr>] c</p></div>", ["1: mi en! [a b]"])
+    == "<div lang=mi><p lang=fr><span>[mi a] [en b]<hr>] c</p></div>"
+}
+
+test "an answer may join two words, unless another would then fit on a second run" {
+  article = "[mi iwi][en? s] [mi a b c d] [en? take]"
+  first = "1: mi! iwi[s] a b c d take"
+  expect settled(article, [first]) == "[mi iwi][mi s] [mi a b c d] [en? take]"
+
+  once = settle_with(article, [first, "1: mi! iwis a b c d [take]"])
+  expect in_brackets(once.article.text) == article
+  expect once.unused.map(each => each.reason) == [:unstable, :no_doubt]
+}
