@@ -1,13 +1,17 @@
 // Tries the main rules on generated articles. The library's tokenizer is the judge, so that a
 // mistake in our own reader can't hide itself.
 import html
+import ./answers
 import ./articles { Page, Step, abbreviated, article_of }
 import ./context
+import ./fitting
 import ./helpers { model_of }
+import ./language { Language }
 import ./marking
 import ./markup
 import ./model { Model }
 import ./review
+import ./settling
 
 fn small_model() -> Model {
   model_of("te whānau me te take", "the family will take the boat")
@@ -92,13 +96,18 @@ test "tags nest, old languages hold, and every other word gets one" (
 
 test "only spans are added, with the page's own codes" (page: Page, steps: List<Step>) {
   source = article_of(page, steps)
-  var text = mark(source).text
+  expect without_spans(mark(source).text, page) == source.replace("</span>", "")
+}
+
+// Takes out each start tag that's written as the command writes it, and every `</span>`.
+fn without_spans(article: Str, page: Page) -> Text {
+  var text = "{article}"
   for code in [page.english, page.maori] {
     start = "<span lang=\"{code}\"" + if page.is_xhtml { " xml:lang=\"{code}\"" } else { "" }
     text = text.replace(start + ">", "").replace(start + ` data-review="">`, "")
   }
 
-  expect text.replace("</span>", "") == source.replace("</span>", "")
+  text.replace("</span>", "")
 }
 
 test "end tags that are left out change nothing" (page: Page, steps: List<Step>) {
@@ -216,6 +225,103 @@ test "the list has just the guesses, in order, each with its line" (page: Page, 
   expect guessed.is_empty()
 }
 
+type Reply = unanswered | whole(Language) | by_word(Language, List<Language>)
+
+// Returns the languages that a reply gives a run's words, which is none if it's unanswered.
+fn Reply.languages(self, words: Int) -> List<Language> {
+  match self {
+    :unanswered => []
+    :whole(language) => List.filled(words, language)
+    :by_word(first, more) => List.filled_by(words, at => ([first] + more)[at % (more.size + 1)])
+  }
+}
+
+fn reply_to(doubt: Int, replies: [Reply]) -> Reply {
+  if replies.is_empty() { :by_word(:maori, [:english]) } else { replies[doubt % replies.size] }
+}
+
+// Answers the article's list as a speaker would, and reads that back.
+fn answered(marked: marking.Marked, replies: [Reply]) -> List<answers.Entry> {
+  runs = review.doubtful_runs(helpers.prose_of(marked.text).words)
+  var list = ""
+  for at, doubt in marked.doubts {
+    label: Text = match reply_to(at, replies) {
+      :unanswered => "English?"
+      :whole(language) => "{language.title}!"
+      reply =>
+        reply.languages(runs[at].last - runs[at].first + 1).map(each => each.code).join(" ") + "!"
+    }
+
+    list.add("a:{doubt.line}: {label} {doubt.excerpt}\n")
+  }
+
+  answers.read(list, ["a"])
+}
+
+test "answers give their words a sure language, and change nothing else" (
+  page: Page,
+  steps: List<Step>,
+  replies: List<Reply>,
+) {
+  marked = mark(article_of(page, steps))
+  entries = answered(marked, replies)
+  settled = settling.settle(marked, entries)
+  expect without_spans(settled.article.text, page) == without_spans(marked.text, page)
+  expect settling.settle(settled.article, entries).article == settled.article
+  expect mark(settled.article.text) == settled.article
+
+  before = shown(marked.text)
+  after = shown(settled.article.text)
+  expect after.map(each => (each.char, each.inside)) == before.map(each => (each.char, each.inside))
+
+  var expected = before.filter(each => each.is_letter())
+  var guessed =
+    List.filled_by(expected.size, at => at).filter(at => expected[at].is_guess).reversed()
+  article = helpers.prose_of(marked.text)
+  for doubt, run in review.doubtful_runs(article.words) {
+    var given = List<(Int, Language?)>()
+    languages = reply_to(doubt, replies).languages(run.last - run.first + 1)
+    for at, word in article.words[run.first..run.last + 1] {
+      for _ in letters_of(article.written(word)) {
+        given.push((guessed.pop() else panic("each letter is a guess"), languages.get(at)))
+      }
+    }
+
+    is_editors = given.any(((at, _)) => not expected[at].is_new)
+    expect settled.unused.has(fitting.Unused { number: doubt + 1, reason: :editors_markup })
+      == (is_editors and not languages.is_empty())
+    for (at, answer) in given {
+      if is_editors or answer is none { continue }
+      expected[at].language = if answer == :maori { page.maori } else { page.english }
+      expected[at].is_guess = false
+    }
+  }
+
+  expect after.filter(each => each.is_letter()) == expected
+}
+
+test "an answer leaves every byte before and after its run's spans" (
+  page: Page,
+  steps: List<Step>,
+  pick: u8,
+) {
+  marked = mark(article_of(page, steps))
+  if marked.doubts.is_empty() { return }
+
+  chosen = Int(pick) % marked.doubts.size
+  var replies = List.filled(marked.doubts.size, Reply.unanswered)
+  replies[chosen] = :by_word(:english, [:maori])
+  settled = settling.settle(marked, answered(marked, replies)).article.text
+
+  article = helpers.prose_of(marked.text)
+  run = review.doubtful_runs(article.words)[chosen]
+  parts = article.fragments.filter(fragment => run.first <= fragment.word <= run.last)
+  before = marked.text[..parts[0].start]
+  after = marked.text[parts[parts.size - 1].end..]
+  expect settled.starts_with(before.cut_last('<').0)
+  expect settled.ends_with(after.trim_prefix("</span>"))
+}
+
 // Scraps of markup and text, parted by bars.
 const scrap_list = "<|>|</|/>|<!--|-->|<?xml |?>|<![CDATA[|]]>|&|#|;|=|\"| |\n|'|@|.|://|www|—|1|"
   + "ā|\u{304}|\u{ad}|\u{feff}|te|the|amp|p| lang=mi|<p>|</p>|<p lang=en>|<b>|</b>|<li>|</br>|"
@@ -227,4 +333,28 @@ test "any soup of markup is refused, or tagged once and for all" (picks: List<u8
   _ = markup.read(source) catch _ { return }
   once = mark(source)
   expect mark(once.text) == once
+}
+
+const guess_scraps = "<|/|?|!--|&|#97;|not|'|1| | |\n|te|the|a|<b>|</b>|<hr>|<p>|<p lang=mi>|@|.|"
+  + "<i lang=en>a</i>|<i lang=mi data-review>a</i>|\u{304}|<span\nlang=en data-review>a b</span\n>"
+
+test "any soup in and around guess spans is settled once and for all" (
+  groups: List<(Bool, List<u8>)>,
+  replies: List<Reply>,
+) {
+  scraps = guess_scraps.split('|').list()
+  var source = ""
+  for (is_guess, picks) in groups {
+    text = picks.first_items(6).map(pick => scraps[Int(pick) % scraps.size]).join("")
+    part = if is_guess { "<span lang=en data-review>{text}</span>" } else { text }
+    _ = markup.read(source + part) catch _ { continue }
+    source.add(part)
+  }
+
+  marked = mark(source)
+  entries = answered(marked, replies)
+  once = settling.settle(marked, entries)
+  expect once.unused.all(each => each.reason == :editors_markup)
+  expect helpers.prose_of(once.article.text).text == helpers.prose_of(marked.text).text
+  expect settling.settle(mark(once.article.text), entries).article == once.article
 }
