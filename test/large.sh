@@ -31,3 +31,29 @@ check wide
 
 { repeat 100000 'wha<b>ka</b>'; echo; } > one-word
 check one-word
+
+# Answers all of a file's doubts alike. None may be left, and a second run may change nothing.
+settle() {
+  "$PROGRAM" -m mi -e en "$1" -o settled -r list
+  sed "s/: [^ ]*? /: $2! /" list > answers
+  timeout 60 "$PROGRAM" -m mi -e en "$1" -a answers -o settled 2> left
+  diff /dev/null left
+  if grep -q data-review settled; then echo "$1 still has a guess"; exit 1; fi
+  cp settled first
+  timeout 60 "$PROGRAM" -m mi -e en settled -a answers -o settled 2> left
+  cmp first settled
+  test "$(grep -c 'unused answer' left)" = "$(wc -l < answers)"
+}
+
+entry='<dt>take<dd>He aha te <b>take</b> o tēnei hui? They take the whānau, and the family will take the road.'
+yes "$entry" | head -n 150000 > dictionary
+test "$(wc -c < dictionary)" -gt 15000000
+settle dictionary Māori
+test "$(grep -c '^<dt><span lang="mi">take</span><dd>' settled)" = 150000
+
+guess='<span lang="en" data-review="">'
+{ repeat 150000 "<p>${guess}take me</span>"; echo; } > one-line
+settle one-line 'mi en'
+
+{ repeat 20000 "${guess}a b "; repeat 20000 '</span>'; echo; } > nested
+settle nested "$(repeat 20000 'mi en ')"
