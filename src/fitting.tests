@@ -4,7 +4,12 @@ fn fit_of(shown: Str, lines: [Str]) -> Fit {
   source = spelled_out(shown)
   entries = answers.read(lines.map(line => "a:{line}\n").join(""), ["a"])
   article = prose_of(source)
-  fit(entries, review.find_doubts(source, article), markup.read(source), article)
+  fit(
+    entries,
+    review.find_doubts(source, article),
+    markup.read(source, with_guesses: true),
+    article,
+  )
 }
 
 // Returns the number of each answer that's used, and the position of its run's first word.

@@ -83,6 +83,7 @@ fn Element.needs_end_tag(self) -> Bool { @is_xml or not elements.has_optional_en
 
 type Reader {
   source: Str,
+  with_guesses: Bool = false,
   at: Size = 0,
   open: List<Element> = [Element {}],
   document: Document = Document {},
@@ -92,10 +93,11 @@ type Reader {
 }
   claim are_in_order(@document.pieces) and end_by(@document.pieces, @at)
 
-pub fn read(source: Str) -> Document {
+// Only answers need the guess spans, so they aren't noted unless `with_guesses` asks for them.
+pub fn read(source: Str, with_guesses: Bool = false) -> Document {
   claim if succeeds { are_in_order(result.pieces) }
 
-  var reader = Reader { source }
+  var reader = Reader { source, with_guesses }
   reader.open[0].is_xml = xml_syntax.has_declaration(source)
   root = xml_syntax.prolog_end(source)
   if reader.is_xml_page() or is_xhtml_tag_at(source, root) { reader.at = root }
@@ -254,7 +256,7 @@ fn Reader.read_start_tag(edit self) {
 
   is_verbatim = @innermost().is_verbatim or elements.is_verbatim(without_prefix(tag.name))
   scope = @scope_inside(tag)
-  if scope is :doubtful(_) { @note_guess(tag, start) }
+  if @with_guesses and scope is :doubtful(_) { @note_guess(tag, start) }
   @open.push(Element { name: tag.name, start, scope, is_verbatim, is_xml })
   if elements.holds_raw_text(tag.name) { @skip_raw_text(tag.name) }
 }

@@ -207,7 +207,7 @@ test "tags that cross or don't match are refused" {
 
 // Shows the tags of the guess span that gives each stretch its language.
 fn guessed_by(source: Str) -> List<Text> {
-  document = read(source)
+  document = read(source, with_guesses: true)
   document.pieces.filter_map(piece => {
     :text(stretch) = piece else return none
     at = document.guessed_by.get(stretch.parent) else return ""

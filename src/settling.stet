@@ -13,7 +13,10 @@ pub data Settled { article: Marked, unused: List<Unused> = [] }
 pub fn settle(take tagged: Marked, entries: [Entry]) -> Settled {
   if entries.is_empty() { return Settled { article: tagged } }
 
-  document = markup.read(tagged.text) catch _ { panic("a tagged article has been read back") }
+  document = markup.read(tagged.text, with_guesses: true) catch _ {
+    panic("a tagged article has been read back")
+  }
+
   article = prose.split(tagged.text, document)
   fit = fitting.fit(entries, tagged.doubts, document, article)
   if fit.decisions.is_empty() { return Settled { article: tagged, unused: fit.unused } }
@@ -36,7 +39,7 @@ pub fn settle(take tagged: Marked, entries: [Entry]) -> Settled {
 // Reads the result as a second run would. It's none if anything but the answered words' language
 // has changed, or if that run would have an answer to use.
 fn read_back(take text: Text, before: Prose, phrases: [Phrase], entries: [Entry]) -> Marked? {
-  document = markup.read(text) catch _ { return none }
+  document = markup.read(text, with_guesses: true) catch _ { return none }
   after = prose.split(text, document)
   if after.text != before.text or not has_right_languages(after, before, phrases) { return none }
 
