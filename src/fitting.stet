@@ -33,8 +33,21 @@ pub fn Reason.message(self) -> Text {
 // Both lists are in the order of the answers.
 pub data Fit { decisions: List<Decision> = [], unused: List<Unused> = [] }
 
+spec fn was_given(decision: Decision, entries: [Entry], doubts: [Doubt], article: Prose) -> Bool {
+  any entry in entries {
+    entry.number == decision.number
+      and entry.languages == decision.languages
+      and any at, doubt in doubts {
+        is_alike(entry, doubt) and review.doubtful_runs(article.words).get(at) == decision.run
+      }
+  }
+}
+
 // `doubts` are all of the article's.
 pub fn fit(entries: [Entry], doubts: [Doubt], document: Document, article: Prose) -> Fit {
+  // An answer is only used on the run of a doubt that has its line number and its excerpt.
+  claim every decision in result.decisions { was_given(decision, entries, doubts, article) }
+
   runs = review.doubtful_runs(article.words)
   pairings = pair_up(entries, doubts)
   var found = Fit {}
@@ -59,14 +72,36 @@ type Pairing = doubt(Size) | unpaired(Reason)
 // The entries and the doubts that share a line number and an excerpt, by their positions.
 type Lookalikes { entries: List<Size> = [], doubts: List<Size> = [] }
 
+spec fn is_alike(entry: Entry, doubt: Doubt) -> Bool {
+  entry.line == doubt.line and entry.excerpt == doubt.excerpt
+}
+
+spec fn all_have(key: (Int, Text), group: Lookalikes, entries: [Entry], doubts: [Doubt]) -> Bool {
+  (every at in group.entries {
+    at < entries.size and entries[at].line == key.0 and entries[at].excerpt == key.1
+  })
+    and every at in group.doubts {
+      at < doubts.size and doubts[at].line == key.0 and doubts[at].excerpt == key.1
+    }
+}
+
 // Returns a pairing for each entry.
 fn pair_up(entries: [Entry], doubts: [Doubt]) -> List<Pairing> {
+  claim result.size == entries.size
+  claim every at, pairing in result {
+    if pairing is :doubt(doubt) { doubt < doubts.size and is_alike(entries[at], doubts[doubt]) }
+  }
+
   var groups = Map<(Int, Text), Lookalikes>()
   for at, entry in entries {
+    invariant every key, group in groups { all_have(key, group, entries, doubts) }
+
     groups.get_or_insert((entry.line, entry.excerpt), Lookalikes {}).entries.push(at)
   }
 
   for at, doubt in doubts {
+    invariant every key, group in groups { all_have(key, group, entries, doubts) }
+
     if edit groups.get((doubt.line, doubt.excerpt)) is some(group) { group.doubts.push(at) }
   }
 

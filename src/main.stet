@@ -108,6 +108,18 @@ fn clash(file: cli.File, description: Str) -> Failure {
 }
 
 fn refuse_overwrites(options: Options) {
+  claim if succeeds {
+    every sample in options.maori + options.english {
+      if options.out is some(out) { io.is_same_file(out.path(), sample.path()) returned false }
+    }
+  }
+
+  claim if succeeds {
+    every sample in options.maori + options.english {
+      if options.review is some(list) { io.is_same_file(list.path(), sample.path()) returned false }
+    }
+  }
+
   for sample in options.maori + options.english {
     refuse_same(options.out, sample.path(), "one of the samples")
     refuse_same(options.review, sample.path(), "one of the samples")
@@ -116,13 +128,14 @@ fn refuse_overwrites(options: Options) {
   if options.article?.path() is some(article) {
     refuse_same(options.review, article, "the article")
   }
+}
 
-  if options.answers is some(file) {
-    refuse_same(options.out, file.path(), "the answers file")
-    refuse_same(options.review, file.path(), "the answers file")
-    if options.out is none and saved_size(file) is not none {
-      refuse_same(file, "/dev/stdout", "the answers file, and also the output")
-    }
+fn refuse_overwriting_answers(options: Options) {
+  file = options.answers else return
+  refuse_same(options.out, file.path(), "the answers file")
+  refuse_same(options.review, file.path(), "the answers file")
+  if options.out is none and saved_size(file) is not none {
+    refuse_same(file, "/dev/stdout", "the answers file, and also the output")
   }
 }
 
@@ -152,6 +165,8 @@ fn refuse_if_output(list: cli.File, out: cli.File?) {
 }
 
 fn refuse_if_answered(list: cli.File, names: [Text]) {
+  claim after io.read(_) returned contents { fails == answers.has_any(contents, names) }
+
   if saved_size(list) is none | some(0) { return }
 
   contents = io.read(list.path()) catch e { fail unusable(e) }
@@ -223,6 +238,21 @@ fn run(options: Options) {
     }
   }
 
+  // Nor is one written until it's known not to be the answers file.
+  claim before write(path, _) {
+    if path is some(target) and options.answers is some(file) {
+      io.is_same_file(target, file.path()) returned false
+    }
+  }
+
+  // Nothing is written until the list's file has been searched for answers.
+  claim before write(_, _) {
+    if options.review is some(list) { refuse_if_answered(list, _) returned _ }
+  }
+
+  // Nothing is written until all of the answers have been read.
+  claim before write(_, _) { read_answers(options) returned _ }
+
   // Nothing is written or printed for an article that has a Markdown name.
   claim if options.article is some(article) and has_markdown_ending(article.text()) {
     fails and write never called and Stderr.write never called
@@ -273,6 +303,7 @@ fn run(options: Options) {
 
   name = options.article?.text() else "-"
   refuse_markdown(name)
+  refuse_overwriting_answers(options)
   refuse_overwrites(options)
   entries = read_answers(options)
   model = train(options)

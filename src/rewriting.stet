@@ -47,6 +47,16 @@ pub type Style =
   | tidy      // just as the command writes sure words
   | cautious  // an old tag keeps its line breaks, and a span that's split stays as a plain <span>
 
+spec fn is_tag_of(span: GuessSpan, change: Replacement) -> Bool {
+  (change.start == span.start_tag.start and change.end == span.start_tag.end)
+    or (change.start == span.end_tag.start and change.end == span.end_tag.end)
+}
+
+spec fn is_answered(span: GuessSpan, phrases: [Phrase], article: Prose) -> Bool {
+  article.words_between(span.start_tag.end, span.end_tag.start) is some((first, last))
+    and any phrase in phrases { phrase.first <= first and last <= phrase.run.last }
+}
+
 // Returns the changes in the source's order.
 pub fn changes(
   source: Str,
@@ -55,6 +65,13 @@ pub fn changes(
   phrases: [Phrase],
   style: Style,
 ) -> List<Replacement> {
+  // All that's replaced is the tags of guess spans that lie within an answered run.
+  claim every change in result {
+    change.start == change.end or any span in document.guess_spans {
+      is_tag_of(span, change) and is_answered(span, phrases, article)
+    }
+  }
+
   fates = document.guess_spans.map(span => fate_of(span, phrases, article))
   var found = new_spans(fates, phrases, document, article)
   for at, span in document.guess_spans {

@@ -11,6 +11,12 @@ import ./splice
 pub data Settled { article: Marked, unused: List<Unused> = [] }
 
 pub fn settle(take tagged: Marked, entries: [Entry]) -> Settled {
+  claim if entries.is_empty() { result.article == old tagged }
+  claim if is_final(old tagged, entries) { result.article == old tagged }
+
+  // This holds because `read_back` checks it.
+  claim result.article == old tagged or is_final(result.article, entries)
+
   if entries.is_empty() { return Settled { article: tagged } }
 
   document = markup.read(tagged.text, with_guesses: true) catch _ {
@@ -36,9 +42,29 @@ pub fn settle(take tagged: Marked, entries: [Entry]) -> Settled {
   Settled { article: tagged, unused: (fit.unused + held_back).sorted_by(each => each.number) }
 }
 
+// Its doubts are those of its text, and none of the answers fits one.
+spec fn is_final(article: Marked, entries: [Entry]) -> Bool {
+  markup.read(article.text, with_guesses: true) returns document
+    and article.doubts == review.find_doubts(article.text, prose.split(article.text, document))
+    and fitting.fit(
+      entries,
+      article.doubts,
+      document,
+      prose.split(article.text, document),
+    ).decisions.is_empty()
+}
+
+pub proof fn second_run_changes_nothing(tagged: Marked, entries: [Entry]) {
+  claim if settle(tagged, entries) returns once and settle(once.article, entries) returns twice {
+    twice.article == once.article
+  }
+}
+
 // Reads the result as a second run would. It's none if anything but the answered words' language
 // has changed, or if that run would have an answer to use.
 fn read_back(take text: Text, before: Prose, phrases: [Phrase], entries: [Entry]) -> Marked? {
+  claim if result is some(article) { is_final(article, entries) }
+
   document = markup.read(text, with_guesses: true) catch _ { return none }
   after = prose.split(text, document)
   if after.text != before.text or not has_right_languages(after, before, phrases) { return none }

@@ -35,9 +35,22 @@ pub fn insert_all(source: [u8], insertions: [Insertion]) -> List<u8> {
 // `tag` takes the place of the source from `start` to `end`. Either may be empty.
 pub data Replacement { start: Size, end: Size, tag: List<u8> }
 
+// The source up to `end`, in which all the bytes that no replacement covers are kept.
+spec fn replaced(source: [u8], replacements: [Replacement], end: Int) -> [u8]? {
+  last = replacements.last() else return source.slice(0, end)
+  before = try replaced(source, replacements[..replacements.size - 1], last.start)
+  before + last.tag + (try source.slice(last.end, end))
+}
+
 pub fn replace_all(source: [u8], replacements: [Replacement]) -> List<u8> {
+  claim replaced(source, replacements, source.size) == some(result)
+
   var output = List<u8>(), copied = 0
-  for replacement in replacements {
+  for done, replacement in replacements {
+    invariant every end in copied..source.size + 1 {
+      replaced(source, replacements[..done], end) == some(output + source[copied..end])
+    }
+
     output.extend(source[copied..replacement.start])
     output.extend(replacement.tag)
     copied = replacement.end
