@@ -1,5 +1,10 @@
 # Notes
 
+## Open question
+- Should just the answers at fault be held back when rule 11 would break? An answer can join two
+  words that touch, as in `<i lang="mi">iwi</i>s`, and so change an excerpt nearby. If another answer
+  would then fit on a second run, today none is applied, and each is reported as unused.
+
 ## Rules that must always hold
 1. My wording, macrons and markup come out byte for byte. Tags are only added, except that an
    answer rewrites the spans of its run.
@@ -83,5 +88,3 @@
 - Taking out an old tag could join the text around it, end a paragraph, or bring a doubt to another
   answer's line. Just then, every rewritten tag keeps its line breaks, and a span that's split stays
   as a plain `<span>` around the new ones.
-- An answer can join two words that touch, as in `<i lang="mi">iwi</i>s`, and so change an excerpt
-  nearby. If another answer would then fit on a second run, all of them are reported as unused.

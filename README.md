@@ -22,11 +22,12 @@ Build it with `stet build`, which writes tmp/main. Install that as `langmarks`, 
 | `-e`, `--english FILE` | A sample of approved English. Give one or more. |
 | `-o`, `--out FILE` | Where to save the result, which may be the article itself. Without it, it's printed. |
 | `-r`, `--review FILE` | Where to list the doubtful runs. Without it, they go to standard error. |
+| `-a`, `--answers FILE` | A list of doubts in which a speaker has answered some. |
 
-It exits with 0 even if there are doubts, with 1 for an article or sample that it can't use, with 2
-for a wrong command line or a file that it can't read, and with 3 if it can't write. Tags that cross
-or are never closed are refused, with their line and column. With `--out`, an empty standard input is
-refused too, since it would wipe that file.
+It exits with 0 even if there are doubts, with 1 for an article, sample or answers file that it can't
+use, with 2 for a wrong command line or a file that it can't read, and with 3 if it can't write. Tags
+that cross or are never closed are refused, with their line and column. With `--out`, an empty
+standard input is refused too, since it would wipe that file.
 
 **Markdown** would get spans in its links and code, so an `ARTICLE` whose name ends in `.md` or
 `.markdown`, in any case, is refused. Markdown on standard input, or under another name, isn't
@@ -38,9 +39,10 @@ they're learned as belonging to both. The files in samples/ are short, and no sp
 them: they're only for trying the command.
 
 **Reviewing.** A doubtful run gets the best guess, as in `<span lang="mi" data-review="">take</span>`.
-Correct `lang` if it's wrong (in XHTML, `xml:lang` too), and delete `data-review`. Until then, every
-run of the command lists it again. A wrong label isn't always doubtful: in "the word take means",
-with no italics or quotes, nothing says that "take" is Māori.
+Answer it in the list, as below. Or by hand, correct `lang` if it's wrong (in XHTML, `xml:lang` too),
+and delete `data-review`. Until then, every run of the command lists it again. A wrong label isn't
+always doubtful: in "the word take means", with no italics or quotes, nothing says that "take" is
+Māori.
 
 **Existing tags** settle all the words inside them, but for two kinds on the page's own `<html>` or
 `<body>`. English or Māori there is only the page's default. An empty value, `und`, `mul`, or English
@@ -48,13 +50,53 @@ or Māori with an underscore, such as `en_NZ`, leaves the page's language undeci
 as if it had none. A page in a third language, such as `fr` or `fr_FR`, comes back with no new tags.
 NOTES.md has the finer rules.
 
+## From the list to a settled article
+
+Tag the article, and save its list:
+
+    $ tmp/main -m samples/maori.txt -e samples/english.txt samples/article.html -o tmp/tagged.html -r tmp/list.txt
+    $ cat tmp/list.txt
+    tmp/tagged.html:5: Māori? [take]
+    tmp/tagged.html:7: Māori? He aha te [take] i hoki ai koe? Why …
+
+A speaker replaces a guess and its `?` with a language and `!`, and leaves the rest of the line:
+
+    tmp/tagged.html:5: Māori! [take]
+    tmp/tagged.html:7: Māori? He aha te [take] i hoki ai koe? Why …
+
+Give that file back. The answered run is settled, and only the remaining doubts are listed:
+
+    $ tmp/main -m samples/maori.txt -e samples/english.txt tmp/tagged.html -o tmp/tagged.html -a tmp/list.txt
+    tmp/tagged.html:7: Māori? He aha te [take] i hoki ai koe? Why …
+    $ grep h1 tmp/tagged.html
+    <h1><span lang="mi">take</span></h1>
+
+A language is `Māori`, `Maori`, `mi`, `English` or `en`, in any case. One answers the whole run, and
+several go one to each word, as in `Māori English! Kua [rite. I] hope so`. A line that keeps its `?`
+is unanswered. Any other line that isn't blank is refused with exit 1, and nothing is written.
+
+The file may join many articles' lists. A line counts only if it names `ARTICLE` (`-` for standard
+input) or the `--out` file, exactly as you give them. Answers work on the untagged original too.
+
+An answer fits the doubt with the same line number and excerpt, so **answers go unused once their
+lines have moved**, or the words around them have changed. Apply them before you edit the article.
+Lines that share both go in order with their doubts, and none fits if their counts differ, so don't
+delete the unanswered ones. An answer is also unused if it has the wrong number of languages, or if
+its run is doubtful through an editor's own markup, such as `<i lang="mi" data-review>`, which has
+to be settled by hand. Each unused answer is reported on standard error, including one that an
+earlier run has already applied. The others still apply, and the exit code stays 0.
+
+To keep a speaker's work safe, the command refuses with exit 2 if `--out` or `--review` is the
+answers file, or if the `--review` file has any answer in it. It can't stop the shell from writing
+there, as `> list.txt` or `2>> list.txt` would.
+
 ## What's proved, and what's tested
 
 The proofs cover every input on which the command finishes. They start from what the reader found:
 which bytes are text, and which element and language each piece of text has. That it reads HTML and
 XHTML rightly, and that every word in that text is found, are only tested.
 
-Proved:
+Proved of tagging, which is all that a run without `--answers` does:
 - **Only spans are added.** Taking them out gives back the article as it was read, byte for byte.
   Each is a start tag and an end tag, at the edges of a run of words. The start tag has just those
   words' language and, if they're doubtful, `data-review`. Tagging never refuses an article whose
@@ -72,14 +114,27 @@ Proved:
 - **Every doubtful word of the output is listed,** in just one run, with its guess, and no other
   word is. A run that succeeds has written the article, and saved or printed that list. That a new
   `data-review` span reads back as doubtful, and the list's line numbers, are only tested.
+
+Proved of every run:
 - **Only the article and its list are written,** each where you asked, and only after the system has
-  said that the file you named isn't one of the samples. That each is written whole, and that the
-  list doesn't replace the article or the output, are only tested.
+  said that the file you named isn't one of the samples or the answers file. That each is written
+  whole, and that the list doesn't replace the article or the output, are only tested.
+- **Nothing is written until the answers have been read,** and the `--review` file has been searched
+  for answers of its own. Reading a line rightly, and noticing an answer there, are only tested.
 - **No file is made or changed** if the article's name ends in `.md` or `.markdown`, or if `--out` is
   given and standard input is empty. The exit code and the message are only tested.
 
+Proved of answers:
+- **An answer is only used on the run of a doubt with its line number and its excerpt.** That an
+  answer which fits is used, and the order of lines that look alike, are only tested.
+- **All that's taken out of the tagged article is the tags of guess spans** that the command found
+  to lie within an answered run. Finding those spans, and what's put in, are only tested or checked
+  as below.
+
 Checked on every run, before anything is written: the new tags come in order and split no character,
-the output's tags nest, and it has no untagged word left for a second run to tag.
+the output's tags nest, and it has no untagged word left for a second run to tag. If answers were
+used, it's also checked that the wording reads the same, that each answered word has its language and
+every other word keeps its own, and that a second run would have no answer to use.
 
 Only tested:
 - What each element means: which are left alone, which a span may hold, and which end another.
@@ -87,6 +142,8 @@ Only tested:
   hold, every other word gets one, and the list has just the guesses, with their lines. These
   articles have page defaults and guesses of their own, and leaving out end tags changes nothing.
   No browser has judged the output.
+- On those articles, with generated answers: each answered word gets a sure span, an editor's markup
+  is left alone, and every byte before and after an answered run's spans stays as it was.
 - A page whose language is undecided gets the same spans and doubts as one with no language.
 - On generated XHTML with doctypes, comments, CDATA and scripts that hold scraps of markup: just its
   words are tagged. By hand, an XML parser found the same page in the output, but for the spans.
@@ -98,3 +155,4 @@ Only tested:
 - The list never replaces the article or the output, whether they come by name, link, redirection or
   pipe. The exception is an article that another command changes on its way through the pipe.
 - A 7 MB article, and 100,000 nested tags. By hand, 50 MB took 6 seconds and up to 1.7 GB of memory.
+- A 16 MB article with 300,000 answers. By hand, that took 2.5 seconds and 1.1 GB of memory.
