@@ -1,9 +1,9 @@
 # Notes
 
 ## Open question
-- Should just the answers at fault be held back when rule 11 would break? An answer can join two
-  words that touch, as in `<i lang="mi">iwi</i>s`, and so change an excerpt nearby. If another answer
-  would then fit on a second run, today none is applied, and each is reported as unused.
+- Should `--headword` settle a headword that an earlier run has already tagged, or at least one that
+  it only guessed? Rules 1, 2 and 4 forbid that, so today the old tag stays, and a guess stays listed
+  until it's answered.
 
 ## Rules that must always hold
 1. My wording, macrons and markup come out byte for byte. Tags are only added, except that an
@@ -11,7 +11,8 @@
 2. Words that already have a language tag keep that language, unless it's a guess that's answered.
 3. A new tag never crosses another tag, and never lands inside a tag, a comment or a script.
 4. Running the command on its own output adds nothing.
-5. A spelling that both languages share, such as "take", follows the words around it.
+5. A spelling that both languages share, such as "take", follows the words around it, unless it's
+   a headword that's set off.
 6. Every doubtful run is listed for a speaker, until someone settles it.
 7. A run that fails never leaves my article half written, and no run overwrites a sample.
 8. A page whose language is undecided gets the same spans and doubts as that page with no language
@@ -21,6 +22,9 @@
     be without answers.
 11. Running again on the result, with the same answers, changes nothing.
 12. The answers file is never changed, and a new list never replaces a speaker's answers.
+13. A headword that's set off, and has no language tag yet, is Māori and isn't doubtful.
+14. A headword sways no other word. Each of those has the language and the doubt that it would have
+    without `--headword`.
 
 ## Other rules
 - Articles are HTML, whole or as a fragment, or XHTML. Other XML, such as TEI, is refused if it has
@@ -88,3 +92,10 @@
 - Taking out an old tag could join the text around it, end a paragraph, or bring a doubt to another
   answer's line. Just then, every rewritten tag keeps its line breaks, and a span that's split stays
   as a plain `<span>` around the new ones.
+- If answers would join words, as in `<i lang="mi">iwi</i>s`, so that a second run would change the
+  article, none is applied, and each is reported as unused.
+- A word is whole in an element that has all of its letters. So `<b>hope</b>2` sets off "hope", and
+  `<b>hope</b>'s` doesn't. Nor is "hope's" the headword "hope".
+- What isn't a word elsewhere, such as code, an address or another script, isn't one beside a
+  headword or in `--headword`. There, `<` and `&` are only punctuation.
+- If a headword has several words and some have a language tag, the others are still Māori.
