@@ -32,6 +32,13 @@ pub table role(name: Str) -> Role {
   else                                       => :block
 }
 
+// Whether the element sets off a headword, if that's all that it holds.
+pub table sets_off(name: Str) -> Bool {
+  "h1" or "h2" or "h3" or "h4" or "h5" or "h6" or "dt" => true
+  "dfn" or "b" or "strong" or "i" or "em" => true
+  else                                    => false
+}
+
 // Whether a browser reads the element's contents as text, so that a tag there would show as typed.
 pub table holds_raw_text(name: Str) -> Bool {
   "script" or "style" or "textarea" or "title" or "xmp" => true

@@ -32,6 +32,7 @@ pub data Document {
   pieces: List<Piece> = [],
   page_tag: Text? = none,  // the page's default language as it's written, such as "en-NZ"
   is_xhtml: Bool = false,
+  set_off: List<Extent> = [],  // each element that could set off a headword, in the order they end
   guess_spans: List<GuessSpan> = [],
   guessed_by: Map<Int, Size> = Map(),  // which of those gives a stretch's `parent` its language
 }
@@ -116,6 +117,7 @@ pub fn read(source: Str, with_guesses: Bool = false) -> Document {
     fail Malformed { at: unclosed.start, fault: :never_closed(unclosed.name) }
   }
 
+  reader.close_from(1, source.size)
   reader.document
 }
 
@@ -235,7 +237,7 @@ fn Reader.read_start_tag(edit self) {
 
   if @find_implied_end(name => elements.is_ended_by(name, tag.name)) is some(depth) {
     if is_page(tag.name, @open[..depth]) { @note_next_page() }
-    @open.truncate(depth)
+    @close_from(depth, start)
   }
 
   if declares_xhtml(tag) or (tag.name == "html" and @innermost().is_xml) {
@@ -332,6 +334,17 @@ fn Reader.find_implied_end(self, ends: fn(Str) -> Bool) -> Int? {
   found
 }
 
+// Closes the element at `depth` and those inside it, whose contents stop at `end`.
+fn Reader.close_from(edit self, depth: Size, end: Size) {
+  for element in reverse @open[depth..] {
+    if elements.sets_off(element.name) {
+      @document.set_off.push(Extent { start: element.start, end })
+    }
+  }
+
+  @open.truncate(depth)
+}
+
 fn Reader.read_end_tag(edit self) {
   start = @at
   name = @read_tag("</").name
@@ -356,7 +369,7 @@ fn Reader.read_end_tag(edit self) {
 
     // A browser puts what follows </body> or </html> in the elements that were open before it.
     if blocker.is_xml or not is_page(name, @open[..depth]) {
-      @open.truncate(depth)
+      @close_from(depth, start)
     } else {
       @has_page_ended = true
     }

@@ -227,3 +227,25 @@ test "a span that's sure, or has another attribute, isn't a guess span" {
   attributes = each("lang=mi", "data-review", "lang=mi data-review class=x")
   expect guessed_by("<span {attributes}>a</span>") == [""]
 }
+
+fn set_off(source: Str) -> List<Text> {
+  read(source).set_off.map(element => "{source[element.start..element.end]}")
+}
+
+test "headings, terms, bold and italics are noted as they end" {
+  name = each("h1", "h2", "h3", "h4", "h5", "H6", "dt", "dfn", "b", "strong", "i", "em")
+  expect set_off("a<{name}>b</{name}>c") == ["<{name}>b"]
+  expect set_off("<h1><b>a</b><i>b</i></h1>") == ["<b>a", "<i>b", "<h1><b>a</b><i>b</i>"]
+}
+
+test "no other element sets anything off, and nor does an empty one in XHTML" {
+  name = each("p", "dd", "th", "u", "a", "span", "cite", "mark", "q", "header", "h7", "title")
+  expect set_off("<{name}>a</{name}>").is_empty()
+  expect set_off("<html xmlns><b/>a</html>").is_empty()
+}
+
+test "a term with no end tag ends where a browser ends it" {
+  expect set_off("<dl><dt>a<dt>b<p>c<dd>d<dt>e</dl>f") == ["<dt>a", "<dt>b<p>c", "<dt>e"]
+  expect set_off("<table><tr><td><dt>a<td>b</table>") == ["<dt>a"]
+  expect set_off("<body><dt>a</body>b") == ["<dt>a</body>b"]
+}
