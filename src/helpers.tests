@@ -1,3 +1,4 @@
+import ./headwords { Headword }
 import ./marking
 import ./markup
 import ./model { Lessons, Model }
@@ -16,6 +17,10 @@ pub fn model_of(maori: Str, english: Str) -> Model {
 }
 
 pub fn demo_model() -> Model { model_of(maori_sample, english_sample) }
+
+pub fn headwords_of(texts: [Str]) -> List<Headword> {
+  texts.map(text => Headword.of(text) else panic("{text} has a word"))
+}
 
 // Tags an article, and shows each new span in brackets, as in "[mi te reo]".
 pub fn bracketed(source: Str, model: Model) -> Text {

@@ -100,6 +100,18 @@ fn first_unit(text: Str) -> Unit {
   }
 }
 
+// Whether there's more than a number in the fragment. A macron that's typed on its own counts.
+pub fn has_letter(source: Str, fragment: Fragment) -> Bool {
+  var at = fragment.start
+  while at < fragment.end {
+    unit = first_unit(source[at..fragment.end])
+    if kind_of(unit.char) is :letter | :accent { return true }
+    at += unit.size
+  }
+
+  false
+}
+
 type Splitter {
   prose: Prose = Prose {},
   gap: Gap = :passage,  // the loosest since the last word
@@ -158,6 +170,13 @@ pub fn split(source: Str, document: Document) -> Prose {
 
   splitter.add_break(' ', :space)
   splitter.prose
+}
+
+// Splits text in which `<` and `&` are only punctuation.
+pub fn split_plain(text: Str) -> Prose {
+  source = text.replace("&", "&amp;")
+  stretch = Stretch { start: 0, end: source.size, parent: -1, scope: :untagged }
+  split(source, Document { pieces: [:text(stretch)] })
 }
 
 fn Splitter.add_stretch(edit self, source: Str, stretch: Stretch) {
