@@ -1,4 +1,5 @@
 // Finds where an article sets off the headwords that its editor has named.
+import ./context { Verdict }
 import ./markup { Document, Extent }
 import ./prose { Fragment, Prose }
 
@@ -32,6 +33,18 @@ pub fn find(headwords: [Headword], source: Str, document: Document, article: Pro
   places.filter(
     place => sizes.has(place.end - place.first) and wanted.has(spellings_at(place, article))
   )
+}
+
+// Makes the words at `places` sure Māori. This comes after every word has been labeled, so that a
+// headword sways no other.
+pub fn overrule(take verdicts: List<Verdict>, places: [Place]) -> List<Verdict> {
+  for place in places {
+    for at in place.first..place.end {
+      verdicts[at] = Verdict { language: :maori, is_doubtful: false }
+    }
+  }
+
+  verdicts
 }
 
 // Returns the words that an element holds. It's none if there's none, or if one has a letter

@@ -4,6 +4,7 @@ import io
 import printf
 import system
 import ./answers { Entry }
+import ./headwords { Headword }
 import ./language { Language }
 import ./marking
 import ./markup { Malformed }
@@ -26,6 +27,7 @@ data Options {
   out: cli.File?,            // where to save the tagged article, which may be ARTICLE itself
   review: cli.File?,         // where to list the doubtful runs, or else standard error
   answers: cli.File?,        // a list of doubts in which a speaker has answered some with "!"
+  headwords: List<Text>,     // words that are Māori wherever they're set off, as in a heading
 }
 
 type Samples = List<cli.File> where it.size > 0, "at least one sample is needed"
@@ -36,11 +38,13 @@ Options is cli.Cli {
   english as "-e --english FILE",
   out as "-o --out FILE",
   review as "-r --review FILE",
-  answers as "-a --answers FILE"
+  answers as "-a --answers FILE",
+  headwords as "-w --headword TEXT"
 }
 
 table Trouble | exit_code: u8 {
   bad_text    | 1
+  bad_option  | 2
   bad_files   | 2
   not_written | 3
 }
@@ -48,6 +52,11 @@ table Trouble | exit_code: u8 {
 data Failure { trouble: Trouble, message: Text }
 
 fn unusable(error: io.Error) -> Failure { Failure { trouble: :bad_files, message: "{error}" } }
+
+fn read_headwords(texts: [Text]) -> List<Headword> {
+  texts.map(text => Headword.of(text)
+    else fail Failure { trouble: :bad_option, message: "the headword \"{text}\" has no word" })
+}
 
 spec fn has_markdown_ending(name: Str) -> Bool {
   name.lower_ascii().ends_with(".md") or name.lower_ascii().ends_with(".markdown")
@@ -266,14 +275,14 @@ fn run(options: Options) {
   }
 
   // What's tagged is the article just as it was read.
-  claim before marking.mark(source, _) {
+  claim before marking.mark(source, _, _) {
     any read_article(path) returned bytes {
       path == options.article?.path() and bytes == source.bytes
     }
   }
 
   // What's settled is the tagged article, and without `--answers` it stays just as it is.
-  claim before settling.settle(tagged, _) { marking.mark(_, _) returned tagged }
+  claim before settling.settle(tagged, _) { marking.mark(_, _, _) returned tagged }
   claim after settling.settle(tagged, _) returned settled {
     options.answers is not none or settled.article == tagged
   }
@@ -302,6 +311,7 @@ fn run(options: Options) {
   }
 
   name = options.article?.text() else "-"
+  named = read_headwords(options.headwords)
   refuse_markdown(name)
   refuse_overwriting_answers(options)
   refuse_overwrites(options)
@@ -310,7 +320,7 @@ fn run(options: Options) {
   bytes = read_article(options.article?.path())
   refuse_empty_input(options, bytes)
   source = decode(bytes, name)
-  marked = marking.mark(source, model) catch e { fail locate(e, name, source) }
+  marked = marking.mark(source, model, named) catch e { fail locate(e, name, source) }
   settled = settling.settle(marked, entries)
   listing = review.listing(options.out?.text() else name, settled.article.doubts)
 

@@ -1,5 +1,6 @@
 // Turns an article into the same article with language tags.
 import ./context { Verdict }
+import ./headwords { Headword }
 import ./markup { Document }
 import ./model { Model }
 import ./prose { Fragment, Prose }
@@ -11,11 +12,12 @@ import ./tags
 pub data Marked { text: Text, doubts: List<Doubt> }
 
 // Fails if the article's own tags don't nest.
-pub fn mark(source: Str, model: Model) -> Marked {
+pub fn mark(source: Str, model: Model, named: [Headword] = []) -> Marked {
   claim if markup.read(source) returns _ { succeeds }
 
   claim if succeeds {
-    splice.without(result.text.bytes, new_tags(source, model), source.size) == some(source.bytes)
+    splice.without(result.text.bytes, new_tags(source, model, named), source.size)
+      == some(source.bytes)
   }
 
   // An article with no untagged word comes back as it was.
@@ -28,15 +30,22 @@ pub fn mark(source: Str, model: Model) -> Marked {
   // This holds because `read_back` checks it.
   claim if succeeds { is_all_tagged(prose_in(result.text)) }
 
-  output = splice.insert_all(source, new_tags(source, model))
+  output = splice.insert_all(source, new_tags(source, model, named))
   text = output.into_text() else panic("a tag goes between two characters")
   doubts = review.find_doubts(text, read_back(text))
   Marked { text, doubts }
 }
 
-// A second run changes nothing, and lists the same doubts, whatever its samples.
-pub proof fn second_run_adds_nothing(source: Str, model: Model, other_model: Model) {
-  claim if mark(source, model) returns once and mark(once.text, other_model) returns twice {
+// A second run changes nothing, and lists the same doubts, whatever its samples and headwords.
+pub proof fn second_run_adds_nothing(
+  source: Str,
+  model: Model,
+  named: [Headword],
+  other_model: Model,
+  other_named: [Headword],
+) {
+  claim if mark(source, model, named) returns once
+      and mark(once.text, other_model, other_named) returns twice {
     twice == once
   }
 }
@@ -54,14 +63,14 @@ fn read_back(output: Str) -> Prose {
   article
 }
 
-fn new_tags(source: Str, model: Model) -> List<Insertion> {
+fn new_tags(source: Str, model: Model, named: [Headword]) -> List<Insertion> {
   // All that's added is a start tag and an end tag at the edges of each chosen span.
   claim if succeeds {
     document = markup.read(source)
     article = prose.split(source, document)
     tags.wraps(
       result,
-      choose_spans(article, context.label(article, model)),
+      choose_spans(article, label(source, document, article, model, named)),
       article.fragments,
       document,
     )
@@ -74,7 +83,22 @@ fn new_tags(source: Str, model: Model) -> List<Insertion> {
 
   document = markup.read(source)
   article = prose.split(source, document)
-  tags.around(choose_spans(article, context.label(article, model)), article.fragments, document)
+  verdicts = label(source, document, article, model, named)
+  tags.around(choose_spans(article, verdicts), article.fragments, document)
+}
+
+// Returns a verdict for each word.
+fn label(
+  source: Str,
+  document: Document,
+  article: Prose,
+  model: Model,
+  named: [Headword],
+) -> List<Verdict> {
+  headwords.overrule(
+    context.label(article, model),
+    headwords.find(named, source, document, article),
+  )
 }
 
 spec fn is_in_untagged_text(at: Int, document: Document) -> Bool {

@@ -1,4 +1,4 @@
-import ./helpers { bracketed, demo_model, prose_of }
+import ./helpers { bracketed, demo_model, headwords_of, in_brackets, prose_of, spelled_out }
 
 fn marked(source: Str) -> Text { bracketed(source, demo_model()) }
 
@@ -68,4 +68,29 @@ test "XHTML gets both of its language attributes" {
 test "macrons, references, line ends and a byte order mark stay as they were typed" {
   expect marked("\u{feff}ngā\r\nwha\u{304}nau &amp; hap&umacr;\r\n")
     == "\u{feff}[mi ngā\r\nwha\u{304}nau &amp; hap&umacr;]\r\n"
+}
+
+fn with_headword(headword: Str, source: Str) -> Marked {
+  mark(source, demo_model(), headwords_of([headword]))
+}
+
+test "a headword sways no neighbor, though a tag in its place would" {
+  expect marked("<i>the</i> take") == "<i>[en the]</i> [en? take]"
+  expect in_brackets(with_headword("the", "<i>the</i> take").text) == "<i>[mi the]</i> [en? take]"
+  expect marked("<i lang=mi>the</i> take") == "<i lang=mi>the</i> [mi? take]"
+}
+
+test "a headword parts a doubtful run, and the rest is still listed" {
+  source = "façade <b>garçon</b> façade"
+  expect mark(source, demo_model()).doubts.map(doubt => doubt.excerpt) == ["[façade garçon façade]"]
+  expect with_headword("garçon", source).doubts.map(doubt => doubt.excerpt)
+    == ["[façade] garçon façade", "façade garçon [façade]"]
+}
+
+test "a headword that has a tag keeps it, and a guess is still listed" {
+  source = spelled_out("<h1 lang=en>take</h1><h2>[en take]</h2><h3>[en? take]</h3>")
+  expect with_headword("take", source)
+    == Marked { text: source, doubts: [Doubt { line: 1, guess: :english, excerpt: "[take]" }] }
+  expect in_brackets(with_headword("the boat", "<h1><i lang=en>the</i> boat</h1>").text)
+    == "<h1><i lang=en>the</i> [mi boat]</h1>"
 }
