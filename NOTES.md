@@ -94,8 +94,8 @@
   as a plain `<span>` around the new ones.
 - If answers would join words, as in `<i lang="mi">iwi</i>s`, so that a second run would change the
   article, none is applied, and each is reported as unused.
-- A word is whole in an element that has all of its letters. So `<b>hope</b>2` sets off "hope", and
-  `<b>hope</b>'s` doesn't. Nor is "hope's" the headword "hope".
+- A word is whole in an element that has all of its letters. So `<b>hope</b>2` and `<b>‘hope’2</b>`
+  set off "hope", and `<b>hope</b>'s` doesn't. Nor is "hope's" the headword "hope".
 - What isn't a word elsewhere, such as code, an address or another script, isn't one beside a
   headword or in `--headword`. There, `<` and `&` are only punctuation.
 - If a headword has several words and some have a language tag, the others are still Māori.

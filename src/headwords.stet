@@ -15,8 +15,11 @@ pub fn Headword.of(text: Str) -> Headword? {
 // The words in `first..end`.
 pub data Place { first: Size, end: Size }
 
+// An apostrophe is only left at a spelling's edge by a number, as in "‘hope’2".
 fn spellings_at(place: Place, article: Prose) -> List<Text> {
-  article.words[place.first..place.end].map(word => prose.spelling(article.written(word)))
+  article.words[place.first..place.end].map(
+    word => prose.spelling(article.written(word)).trim_chars("'")
+  )
 }
 
 // Returns each place where one of the headwords is set off.

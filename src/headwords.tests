@@ -33,6 +33,11 @@ test "a number that touches a headword doesn't matter, on either side of the tag
   expect found("<h1><b><i></i>hope</b><b>2</b></h1>", ["hope"]) == ["hope2"]
 }
 
+test "nor does an apostrophe between a headword and a number" {
+  expect found("<h2>‘hope’<small>2</small></h2><h2>hope1'1</h2>1'<b>hope</b>", ["hope"])
+    == ["hope’2", "hope1'1", "1'hope"]
+}
+
 test "an element with another word, or with part of one, sets nothing off" {
   for source in [
     "hope <u>hope</u> <b></b>hope",
