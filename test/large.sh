@@ -57,3 +57,21 @@ settle one-line 'mi en'
 
 { repeat 20000 "${guess}a b "; repeat 20000 '</span>'; echo; } > nested
 settle nested "$(repeat 20000 'mi en ')"
+
+# Tags a file with some headwords, and checks how many sure Māori spans begin with a text.
+count_named() {
+  file=$1 text=$2 expected=$3
+  shift 3
+  timeout 60 "$PROGRAM" -m mi -e en "$file" -o named -r list "$@"
+  test "$(grep -o "<span lang=\"mi\">$text" named | wc -l)" = "$expected"
+}
+
+count_named dictionary 'take</span><dd>' 150000 -w take $(seq 5000 | tr 0-9 a-j | sed 's/^/-w /')
+diff /dev/null list
+
+{ repeat 100000 '<b>the '; repeat 100000 '</b>'; echo; } > deep-words
+count_named deep-words the 1 -w the
+count_named deep-words the 20000 -w "$(repeat 20000 'the ')"
+
+{ repeat 100000 '<b>1'; repeat 30000 the; repeat 100000 '</b>'; echo; } > deep-word
+count_named deep-word 1the 1 -w "$(repeat 30000 the)"
