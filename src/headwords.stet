@@ -22,25 +22,81 @@ fn spellings_at(place: Place, article: Prose) -> List<Text> {
   )
 }
 
+spec fn is_spelled(headwords: [Headword], place: Place, article: Prose) -> Bool {
+  place.first <= place.end <= article.words.size and any headword in headwords {
+    headword.spellings.size == place.end - place.first
+      and headword.spellings == spellings_at(place, article)
+  }
+}
+
+// Some element holds the word at `at`, and all that it holds spells one of the headwords.
+pub spec fn is_set_off(
+  at: Int,
+  headwords: [Headword],
+  source: Str,
+  document: Document,
+  article: Prose,
+) -> Bool {
+  any element in document.set_off {
+    words_in(element, lettered_fragments(source, article)) is some(place)
+      and place.first <= at < place.end
+      and is_spelled(headwords, place, article)
+  }
+}
+
+pub spec fn is_in(at: Int, places: [Place]) -> Bool {
+  any place in places { place.first <= at < place.end }
+}
+
 // Returns each place where one of the headwords is set off.
 pub fn find(headwords: [Headword], source: Str, document: Document, article: Prose) -> List<Place> {
+  claim every at in 0..article.words.size {
+    is_in(at, result) == is_set_off(at, headwords, source, document, article)
+  }
+
   if headwords.is_empty() { return [] }
 
-  lettered = article.fragments.filter(fragment => prose.has_letter(source, fragment))
+  lettered = lettered_fragments(source, article)
   var places = document.set_off.filter_map(element => words_in(element, lettered))
 
   // Elements can nest deeply, so the same words aren't spelled out for each of them.
+  spec held = places
   places.dedup()
+  prove every place in places { held.has(place) }
+  prove every place in held { places.has(place) }
+  prove every place in places {
+    any element in document.set_off { words_in(element, lettered) == place }
+  }
+
+  prove every element in document.set_off {
+    if words_in(element, lettered) is some(place) { places.has(place) }
+  }
+
   sizes = Set.of(headwords.map(headword => headword.spellings.size))
   wanted = Set.of(headwords.map(headword => headword.spellings))
-  places.filter(
+  found = places.filter(
     place => sizes.has(place.end - place.first) and wanted.has(spellings_at(place, article))
   )
+  prove every place in found { places.has(place) and is_spelled(headwords, place, article) }
+  prove every place in places {
+    if is_spelled(headwords, place, article) { found.has(place) }
+  }
+
+  found
 }
 
 // Makes the words at `places` sure Māori. This comes after every word has been labeled, so that a
 // headword sways no other.
 pub fn overrule(take verdicts: List<Verdict>, places: [Place]) -> List<Verdict> {
+  claim result.size == (old verdicts).size
+  claim every at, verdict in result {
+    if is_in(at, places) {
+      verdict.language == :maori and not verdict.is_doubtful
+    } else {
+      verdict == (old verdicts)[at]
+    }
+  }
+
   for place in places {
     for at in place.first..place.end {
       verdicts[at] = Verdict { language: :maori, is_doubtful: false }
@@ -50,8 +106,13 @@ pub fn overrule(take verdicts: List<Verdict>, places: [Place]) -> List<Verdict> 
   verdicts
 }
 
-// Returns the words that an element holds. It's none if there's none, or if one has a letter
-// outside. `lettered` are the article's fragments, but for those that are just digits.
+// Leaves out those that are only a number, as in `<b>hope</b>2`.
+fn lettered_fragments(source: Str, article: Prose) -> List<Fragment> {
+  article.fragments.filter(fragment => prose.has_letter(source, fragment))
+}
+
+// Returns the words that an element holds. It's none if it holds no word, or if one of them has a
+// letter outside it.
 fn words_in(element: Extent, lettered: [Fragment]) -> Place? {
   from = lettered.partition_point(fragment => fragment.start < element.start)
   to = lettered.partition_point(fragment => fragment.start < element.end)

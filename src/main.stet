@@ -54,6 +54,11 @@ data Failure { trouble: Trouble, message: Text }
 fn unusable(error: io.Error) -> Failure { Failure { trouble: :bad_files, message: "{error}" } }
 
 fn read_headwords(texts: [Text]) -> List<Headword> {
+  claim fails == any text in texts { Headword.of(text) is none }
+  claim if succeeds {
+    result.size == texts.size and every at, text in texts { Headword.of(text) == result[at] }
+  }
+
   texts.map(text => Headword.of(text)
     else fail Failure { trouble: :bad_option, message: "the headword \"{text}\" has no word" })
 }
@@ -280,6 +285,10 @@ fn run(options: Options) {
       path == options.article?.path() and bytes == source.bytes
     }
   }
+
+  // Its headwords are just those that were given, and nothing is written if one has no word.
+  claim before marking.mark(_, _, named) { read_headwords(options.headwords) returned named }
+  claim before write(_, _) { read_headwords(options.headwords) returned _ }
 
   // What's settled is the tagged article, and without `--answers` it stays just as it is.
   claim before settling.settle(tagged, _) { marking.mark(_, _, _) returned tagged }

@@ -95,6 +95,18 @@ fn label(
   model: Model,
   named: [Headword],
 ) -> List<Verdict> {
+  // A headword that's set off is sure Māori, and it sways no other word.
+  claim result.size == article.words.size
+  claim every at, verdict in result {
+    if headwords.is_set_off(at, named, source, document, article) {
+      verdict.language == :maori and not verdict.is_doubtful
+    } else {
+      verdict == context.label(article, model)[at]
+    }
+  }
+
+  claim if named.is_empty() { result == context.label(article, model) }
+
   headwords.overrule(
     context.label(article, model),
     headwords.find(named, source, document, article),
