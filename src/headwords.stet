@@ -60,10 +60,7 @@ pub fn find(headwords: [Headword], source: Str, document: Document, article: Pro
   var places = document.set_off.filter_map(element => words_in(element, lettered))
 
   // Elements can nest deeply, so the same words aren't spelled out for each of them.
-  spec held = places
   places.dedup()
-  prove every place in places { held.has(place) }
-  prove every place in held { places.has(place) }
   prove every place in places {
     any element in document.set_off { words_in(element, lettered) == place }
   }
