@@ -23,6 +23,7 @@ Build it with `stet build`, which writes tmp/main. Install that as `langmarks`, 
 | `-o`, `--out FILE` | Where to save the result, which may be the article itself. Without it, it's printed. |
 | `-r`, `--review FILE` | Where to list the doubtful runs. Without it, they go to standard error. |
 | `-a`, `--answers FILE` | A list of doubts in which a speaker has answered some. |
+| `-w`, `--headword TEXT` | A headword, which is Māori wherever it's set off. Give any number. |
 
 It exits with 0 even if there are doubts, with 1 for an article, sample or answers file that it can't
 use, with 2 for a wrong command line or a file that it can't read, and with 3 if it can't write. Tags
@@ -49,6 +50,27 @@ Māori.
 or Māori with an underscore, such as `en_NZ`, leaves the page's language undecided, and it's tagged
 as if it had none. A page in a third language, such as `fr` or `fr_FR`, comes back with no new tags.
 NOTES.md has the finer rules.
+
+## Naming the headword
+
+A headword that's spelled like English can be tagged English, with no doubt to answer. So name it:
+
+    $ echo '<h1>hope</h1><p>We hope so.</p>' | tmp/main -m samples/maori.txt -e samples/english.txt -w hope
+    <h1><span lang="mi">hope</span></h1><p><span lang="en">We hope so</span>.</p>
+
+It's then sure Māori wherever it's set off: where an `<h1>` to `<h6>`, `<dt>`, `<dfn>`, `<b>`,
+`<strong>`, `<i>` or `<em>` holds its words, whole and in order, and no other word. Punctuation,
+numbers and inner tags don't matter, so `<h2><a href="#">Hope</a> (2)</h2>` counts, but
+`<h2>Our hope</h2>` and `<b>hope</b>ful` don't. Anywhere else it's labeled as usual. It sways no other
+word, and answers fit the doubts that remain.
+
+**It goes by spelling alone,** so with `-w hope`, the English in `We <em>hope</em> so` becomes Māori
+too, and isn't listed. Write `<em lang="en">` there. An existing tag always holds, even a guess or one
+from an earlier run, so name the headword when you first tag the article.
+
+`TEXT` is plain text, and may have several words, as in `-w 'mate ate'`. Case doesn't matter, but
+"māte" isn't "mate". If it begins with a dash, write `--headword=-tanga`. A `TEXT` with no word is
+refused with exit 2, and nothing is written. A headword that never appears is no error.
 
 ## From the list to a settled article
 
@@ -106,11 +128,16 @@ Proved of tagging, which is all that a run without `--answers` does:
   and none holds a word that already has a language. Keeping blocks, code and tooltips out of a span
   is only tested.
 - **An article with no untagged word comes back as it was.** So, given the check below, a second run
-  gives the same article and the same doubts, whatever its samples.
-- **Neighbors settle a shared spelling.** An untagged word that was learned in both languages, with
-  only spaces between it and two words of one language, gets that language. Alone in its paragraph,
-  it's doubtful. A word whose own evidence outweighs its ties to its neighbors is never overruled.
-  Learning the words, weighing the evidence and telling what lies between two words are only tested.
+  gives the same article and the same doubts, whatever its samples and headwords.
+- **Neighbors settle a shared spelling.** Before any headword is applied, an untagged word that was
+  learned in both languages, with only spaces between it and two words of one language, gets that
+  language. Alone in its paragraph, it's doubtful. A word whose own evidence outweighs its ties to
+  its neighbors is never overruled. Learning the words, weighing the evidence and telling what lies
+  between two words are only tested.
+- **A headword that's set off is sure Māori, and sways no other word.** If an element's words spell
+  a headword, those with no tag yet get a sure Māori span. Every other word has the language and the
+  doubt that it has without `--headword`. Which elements count, which words each holds whole, and
+  how a word is spelled for comparing, are only tested.
 - **Every doubtful word of the output is listed,** in just one run, with its guess, and no other
   word is. A run that succeeds has written the article, and saved or printed that list. That a new
   `data-review` span reads back as doubtful, and the list's line numbers, are only tested.
@@ -121,8 +148,9 @@ Proved of every run:
   whole, and that the list doesn't replace the article or the output, are only tested.
 - **Nothing is written until the answers have been read,** and the `--review` file has been searched
   for answers of its own. Reading a line rightly, and noticing an answer there, are only tested.
-- **No file is made or changed** if the article's name ends in `.md` or `.markdown`, or if `--out` is
-  given and standard input is empty. The exit code and the message are only tested.
+- **No file is made or changed** if the article's name ends in `.md` or `.markdown`, if `--out` is
+  given and standard input is empty, or if no word is found in a `--headword`. Finding its words, the
+  exit code and the message are only tested.
 
 Proved of answers:
 - **An answer is only used on the run of a doubt with its line number and its excerpt.** That an
@@ -144,6 +172,7 @@ Only tested:
   No browser has judged the output.
 - On those articles, with generated answers: each answered word gets a sure span, an editor's markup
   is left alone, and every byte before and after an answered run's spans stays as it was.
+- On those articles, with headwords: just the letters that are set off become sure Māori.
 - A page whose language is undecided gets the same spans and doubts as one with no language.
 - On generated XHTML with doctypes, comments, CDATA and scripts that hold scraps of markup: just its
   words are tagged. By hand, an XML parser found the same page in the output, but for the spans.
@@ -156,3 +185,4 @@ Only tested:
   pipe. The exception is an article that another command changes on its way through the pipe.
 - A 7 MB article, and 100,000 nested tags. By hand, 50 MB took 6 seconds and up to 1.7 GB of memory.
 - A 16 MB article with 300,000 answers. By hand, that took 2.5 seconds and 1.1 GB of memory.
+- That article with 5,001 headwords, and a headword of 20,000 words inside 100,000 nested tags.
