@@ -114,55 +114,58 @@ there, as `> list.txt` or `2>> list.txt` would.
 
 ## What's proved, and what's tested
 
-The proofs cover every input on which the command finishes. They start from what the reader found:
-which bytes are text, and which element and language each piece of text has. That it reads HTML and
-XHTML rightly, and that every word in that text is found, are only tested.
+The proofs hold for every input, but don't rule out a crash. None says that a label is right, or that
+a wrong one is marked doubtful.
+
+They also leave out the two ends of a run, which are only tested. One is reading the HTML: finding
+its text and its words, and which element and language each has. That's known to go wrong for a page
+that's pasted into another (see REVIEWS.md). The other is saving or printing the finished text, whole
+and unaltered.
 
 Proved of tagging, which is all that a run without `--answers` does:
-- **Only spans are added.** Taking them out gives back the article as it was read, byte for byte.
-  Each is a start tag and an end tag, at the edges of a run of words. The start tag has just those
-  words' language and, if they're doubtful, `data-review`. Tagging never refuses an article whose
-  markup the reader accepts.
-- **Spans fit the markup.** Each new tag lands in text that has no language yet. A span opens and
-  closes directly inside one element, and overlaps no other new span. Every untagged word gets one,
-  and none holds a word that already has a language. Keeping blocks, code and tooltips out of a span
-  is only tested.
-- **An article with no untagged word comes back as it was.** So, given the check below, a second run
-  gives the same article and the same doubts, whatever its samples and headwords.
-- **Neighbors settle a shared spelling.** Before any headword is applied, an untagged word that was
-  learned in both languages, with only spaces between it and two words of one language, gets that
-  language. Alone in its paragraph, it's doubtful. A word whose own evidence outweighs its ties to
-  its neighbors is never overruled. Learning the words, weighing the evidence and telling what lies
-  between two words are only tested.
-- **A headword that's set off is sure Māori, and sways no other word.** If an element's words spell
-  a headword, those with no tag yet get a sure Māori span. Every other word has the language and the
-  doubt that it has without `--headword`. Which elements count, which words each holds whole, and
-  how a word is spelled for comparing, are only tested.
-- **Every doubtful word of the output is listed,** in just one run, with its guess, and no other
-  word is. A run that succeeds has written the article, and saved or printed that list. That a new
-  `data-review` span reads back as doubtful, and the list's line numbers, are only tested.
+- **Only spans are added.** Taking them out gives back the article, byte for byte. Each goes around a
+  run of words, and says only their language and, if they're doubtful, `data-review`. An article
+  whose markup can be read is never refused, though a failed check (see below) would crash the run.
+- **Spans fit the markup.** A span opens and closes directly inside one element, in text that has no
+  language yet, and overlaps no other new span. Every untagged word gets one, and none holds a word
+  that already has a language. Keeping blocks, code and tooltips out of a span is only tested.
+- **An article with no untagged word comes back as it was.** Every run checks that it leaves no such
+  word, so a second run gives the same article and doubts, whatever its samples and headwords.
+- **Neighbors settle a shared spelling.** Take an untagged word that was learned in both languages.
+  If the words on either side are judged to be in one language, and only spaces part it from them, it
+  gets that language too. Alone in its paragraph, it's doubtful. But neighbors never overrule a word
+  whose own evidence is stronger than their pull. All this comes before headwords are applied.
+  Learning and weighing the evidence, and telling what lies between two words, are only tested.
+- **A headword that's set off is sure Māori,** unless it already has a language tag. Every other word
+  has the language and the doubt that it has without `--headword`. Which elements set off a headword,
+  which words they hold, and how spellings are compared, are only tested.
 
 Proved of every run:
-- **Only the article and its list are written,** each where you asked, and only after the system has
-  said that the file you named isn't one of the samples or the answers file. That each is written
-  whole, and that the list doesn't replace the article or the output, are only tested.
-- **Nothing is written until the answers have been read,** and the `--review` file has been searched
-  for answers of its own. Reading a line rightly, and noticing an answer there, are only tested.
-- **No file is made or changed** if the article's name ends in `.md` or `.markdown`, if `--out` is
-  given and standard input is empty, or if no word is found in a `--headword`. Finding its words, the
-  exit code and the message are only tested.
+- **Every doubtful word of the output is listed,** in just one run, with its guess, and no other
+  word is. A run that succeeds has written both the article and that list. The line numbers, and that
+  a new `data-review` span is read back as doubtful, are only tested.
+- **Only the article and its list are written,** each where you asked. An `--out` or `--review` file
+  is only written once the system has said that it isn't a sample or the answers file. That the list
+  doesn't replace the article or the output is only tested.
+- **No file is made or changed** if the article's name ends in `.md` or `.markdown`, or if no word is
+  found in a `--headword`. Nor is one if `--out` is given and standard input is empty, with no
+  `ARTICLE` or with `-`. Naming `/dev/stdin` isn't covered, and can empty the `--out` file.
 
-Proved of answers:
-- **An answer is only used on the run of a doubt with its line number and its excerpt.** That an
-  answer which fits is used, and the order of lines that look alike, are only tested.
-- **All that's taken out of the tagged article is the tags of guess spans** that the command found
-  to lie within an answered run. Finding those spans, and what's put in, are only tested or checked
-  as below.
+Only parts of the rules for answers are proved:
+- **A new list never replaces a speaker's answers, and a wrong answers file stops the run.** It's
+  proved that both checks come before any writing. That they read their files and notice what they
+  should is only tested.
+- **An answer changes only its own run.** It's proved that an answer is only matched to a doubt with
+  its line number and excerpt, and that the planned edits take out nothing but the tags of guess
+  spans. The rest is only tested: that an answer which fits is used, that the right words get the
+  speaker's languages, and that no other byte changes. After lines have moved, an answer can match
+  another doubt that looks the same, with no warning.
 
 Checked on every run, before anything is written: the new tags come in order and split no character,
-the output's tags nest, and it has no untagged word left for a second run to tag. If answers were
-used, it's also checked that the wording reads the same, that each answered word has its language and
-every other word keeps its own, and that a second run would have no answer to use.
+the output's tags nest, and no untagged word is left. If one of those fails, the command crashes and
+writes nothing. With answers, it also checks that the wording is the same, that languages changed
+just as it planned, and that a second run would have no answer to use. If not, it applies none of
+them, and reports each.
 
 Only tested:
 - What each element means: which are left alone, which a span may hold, and which end another.
