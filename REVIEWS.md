@@ -89,3 +89,94 @@ Each of these exits with 0, and gives no warning of the trouble.
   string after `=>` in `<?php … ?>`. On standard input, a span can end inside Markdown's `` `code` ``.
 - **A wrong label can be sure.** "mate" in "The word mate means death" is sure English, and so is
   untagged French, such as "Bonjour mon ami". In "teara.govt.nz", "teara" is sure Māori.
+
+## 2027-01-09, at a09126e
+
+A second look at the same code, where the review above didn't go. Its bugs aren't repeated here.
+
+**Tried.** Some 90 articles by hand: XHTML's entities and namespaces, comments, inline media, tables,
+ruby, possessives, and a dictionary's abbreviations. Answers given over two rounds, and lists that an
+editor had altered. Saving through links and streams, to a full disk, from six runs at once, and
+while being killed: the file was always whole. 90,000 generated inputs, a third each of XHTML (judged
+by an XML parser), damaged HTML and scraps of markup. The 79,000 that weren't refused were tagged,
+answered and run again: none panicked or changed on a second run, and no XHTML lost its wording or a
+language. 3,000 paragraphs were rewritten in 13 ways that shouldn't change a label, such as capitals,
+references and CR LF, and only one way did (bug 3). 93 MB of samples took 16 seconds. 10,000 samples,
+a list of two million lines and an answer with 300,000 languages each took under a second. No browser
+or speaker judged anything.
+
+### Bugs, worst first
+
+1. **An XHTML entity with a macron in its name is split by a span, which breaks the page.** a.xhtml is
+   well formed:
+
+       <?xml version="1.0"?>
+       <!DOCTYPE html [<!ENTITY Māori "M&#257;ori">]>
+       <html xmlns="http://www.w3.org/1999/xhtml"><body><p>The &Māori; language</p></body></html>
+
+   `&Māori;` should stay whole, as `&Maori;` does: NOTES.md says that an unknown reference isn't a
+   word, and SPEC.md that the wording stays as written. `langmarks a.xhtml -o a.xhtml` exits with 0,
+   says nothing, and saves `&<span lang="mi" xml:lang="mi">Māori</span>;`. An XML parser now refuses
+   the whole page. `wh&ā;nau` and `&a:b;` are split too.
+
+2. **Applying an answer can itself move lines, so that the next answer settles the wrong run.** This
+   is bug 2 above, but nobody edits the article, so README.md's advice doesn't prevent it. In a.html,
+   a formatter has wrapped a guess's tag:
+
+       <h1><span lang="mi"
+         data-review="">take</span></h1>
+       <p>Kia ora</p>
+       <h2>take</h2>
+       <h3>take</h3>
+
+   `langmarks a.html -o a.html -r list` lists lines 2, 4 and 5. Answer line 2 with `Māori!`, and run
+   `langmarks a.html -o a.html -a list`. Then answer line 4, the `<h2>`, with `English!` in the same
+   list, and run that again. By rule 10, the `<h2>` should be settled, or else the answer reported as
+   unused. Instead the `<h3>` becomes sure English and leaves the list, since the article is now a
+   line shorter. The exit code is 0, and only the earlier answer is reported.
+
+3. **A comment on a line of its own cuts a sentence in two.**
+
+       <p>Please
+       <!-- check -->
+       take kai to the marae.</p>
+
+   The labels should be as they are without the comment, or with it at the end of the first line:
+   "take" is English, and listed. Rule 5 has it follow the words around it, and NOTES.md only stops
+   that at a block or an empty line. Instead "take" is sure Māori, and nothing is listed. In "Those
+   are the roads that they take", such a line before "take" turns sure English into a Māori guess.
+
+4. **So does a picture or a recording that has an element inside it.**
+
+       <p>Please <audio><source src="a.mp3"></audio> take kai to the marae.</p>
+
+   It should be labeled as it is with `<audio src="a.mp3"></audio>` or an `<img>`, where "take" is
+   listed, since neither element is among NOTES.md's blocks. Instead "take" is sure Māori, and nothing
+   is listed. The same goes for `<picture><img src="a.png"></picture>`, and for an icon such as
+   `<svg><path/></svg>`.
+
+### For the owner to decide
+
+Each of these exits with 0, and gives no warning of the trouble.
+
+- **`--out` replaces a speaker's answers.** `--review` refuses such a file, but typing `-o list` for
+  `-a list` saves the article over it.
+- **Other ways to lose text through `--out`:** an edit that's saved while the article is being tagged
+  in place, a pipe that's cut short (`head -c 12 a.html | langmarks -o a.html`), and a sample that
+  comes by a pipe (`cat s.txt | langmarks -m /dev/stdin a.html -o s.txt`).
+- **`-m mi/*.txt` with two files makes the second one the article.** With `cat a.html |` before it and
+  `-o a.html` after it, a.html is replaced by the tagged sample.
+- **An answer whose name is slightly off is dropped,** if another line has the name right. A space
+  before `a.html`, or `A.html` from an editor that capitalizes lines, is enough. So is every answer in
+  a list whose lines end in CR alone, if the first is unanswered. Their doubts stay listed.
+- **All piped articles are named `-`,** so in a joined list, one's answer for `-:1: [take]` settles
+  any other's doubt that looks the same.
+- **A sample's page language is ignored.** An `<html lang="en">` page, in which only the Māori is
+  tagged, teaches its English as Māori if it's given by `-m`. README.md says that a sample's tags
+  count.
+- **A possessive in an English sample stops following its stem.** After "The iwi's land" there, a lone
+  "iwi's" is sure English, though "iwi" is Māori. NOTES.md has no such exception.
+- **Text that isn't prose gets spans:** TEI with no XML declaration, `<dc:language>mi</dc:language>`
+  in an XHTML head, and a page's front matter, such as `layout: entry` between two `---` lines.
+- **A comment that's never closed hides the rest of an HTML article,** as it does in a browser. Those
+  words get no tags, though a tag that's never closed is refused.
