@@ -448,11 +448,28 @@ test "with --out, an empty standard input is refused, and no file is made or cha
   })
 }
 
+test "an empty article never replaces an --out file that has bytes" with scenarios {
+  with_tool(() => {
+    write_file("nothing.html", "")
+    write_file("kept.html", tagged)
+    write_file("list", "an old list")
+    for list in ["", " -r list", " -r new-list"] {
+      expect run_command("-m mi -e en nothing.html -o kept.html{list}")
+        == refusal(1, "nothing.html is empty, so nothing was saved to kept.html")
+    }
+
+    expect read_file("list") == "an old list" and read_file("new-list") is none
+    expect run_command("-m mi -e en kept.html") == CommandResult { stdout: tagged }
+  })
+}
+
 test "an empty file, a blank input, or an empty input without --out is accepted" with scenarios {
   with_tool(() => {
     write_file("empty", "")
     expect run_command("-m mi -e en empty -o out") == CommandResult {}
     expect read_file("out") == ""
+    expect run_command("-m mi -e en empty -o out") == CommandResult {}
+    expect run_command("-m mi -e en empty -o empty") == CommandResult {}
     expect run_command("-m mi -e en -o out", input: "\n") == CommandResult {}
     expect read_file("out") == "\n"
     expect run_command("-m mi -e en -r list", input: "") == CommandResult {}

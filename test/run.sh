@@ -68,6 +68,13 @@ false | expect_exit 1 "$PROGRAM" -m mi -e en -o in
 expect_text err empty
 diff expected in
 
+# Nor does an empty article that has a name, as with the shell's `<(command)`.
+for name in /dev/stdin /dev/fd/3 /dev/null empty; do
+  false | expect_exit 1 "$PROGRAM" -m mi -e en "$name" -o in 3<&0
+  expect_text err empty
+  diff expected in
+done
+
 # The answers file is never written, by any name.
 echo '<h1>take</h1>' > asked
 echo 'asked:1: English! [take]' > said
