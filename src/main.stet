@@ -223,6 +223,11 @@ fn report_unused(file: cli.File, name: Str, entries: [Entry], settled: Settled) 
   }
 }
 
+spec fn has_nothing_to_lose(found: io.Stat?) -> Bool {
+  stat = found else return true
+  stat.kind != :file or stat.size == 0
+}
+
 // A command that fails earlier in a pipe sends nothing, and `--out` may be an article's only copy.
 fn refuse_empty_input(options: Options, bytes: [u8]) {
   claim fails == (options.article?.path() is none and bytes.size == 0 and options.out is not none)
@@ -276,6 +281,15 @@ fn run(options: Options) {
   claim before write(_, _) {
     if options.out is not none and options.article?.path() is none {
       any read_article(_) returned bytes { bytes.size > 0 }
+    }
+  }
+
+  // However an empty article arrives, nothing is written until the system has said that `--out`
+  // isn't a file with bytes in it.
+  claim before write(_, _) {
+    if options.out is some(out) {
+      (any read_article(_) returned bytes { bytes.size > 0 })
+        or any io.stat(path) returned found { path == out.path() and has_nothing_to_lose(found) }
     }
   }
 
