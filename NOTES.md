@@ -1,6 +1,9 @@
 # Notes
 
-## Open question
+## Open questions
+- Should an empty article leave an old `--review` list alone? "An empty article never wipes a file",
+  but it's still accepted unless `--out` is at risk. Today its empty list replaces the old one, as any
+  list does. A list that has answers is never replaced.
 - Should `--headword` settle a headword that an earlier run has already tagged, or at least one that
   it only guessed? Rules 1, 2 and 4 forbid that, so today the old tag stays, and a guess stays listed
   until it's answered.
@@ -25,14 +28,15 @@
 13. A headword that's set off, and has no language tag yet, is Māori and isn't doubtful.
 14. A headword sways no other word. Each of those has the language and the doubt that it would have
     without `--headword`.
+15. An empty article never wipes an `--out` file, however it arrives.
 
 ## Other rules
 - Articles are HTML, whole or as a fragment, or XHTML. Other XML, such as TEI, is refused if it has
   a declaration.
 - An ARTICLE whose name ends in `.md` or `.markdown`, in any case, is refused with exit 1, before
   any file is looked at. Samples and the `--out` file may have such names.
-- With `--out`, a standard input that has no bytes at all is refused with exit 1. An empty ARTICLE
-  file is accepted, and so is an empty input without `--out`.
+- An article that has no bytes at all is refused with exit 1 if `--out` is a file that has some. With
+  no ARTICLE or with `-`, it's refused whatever `--out` is. Any other empty article is accepted.
 - English or Māori on the page's own `<html>` or `<body>` is only its default: it stays as written,
   and the words under it are still labeled. A third language there settles all the words inside, as
   any language does on any other element, even `<article>`.

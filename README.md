@@ -27,8 +27,8 @@ Build it with `stet build`, which writes tmp/main. Install that as `langmarks`, 
 
 It exits with 0 even if there are doubts, with 1 for an article, sample or answers file that it can't
 use, with 2 for a wrong command line or a file that it can't read, and with 3 if it can't write. Tags
-that cross or are never closed are refused, with their line and column. With `--out`, an empty
-standard input is refused too, since it would wipe that file.
+that cross or are never closed are refused, with their line and column. An empty article is refused
+if it would wipe the `--out` file, and an empty standard input is refused with any `--out`.
 
 **Markdown** would get spans in its links and code, so an `ARTICLE` whose name ends in `.md` or
 `.markdown`, in any case, is refused. Markdown on standard input, or under another name, isn't
@@ -149,7 +149,9 @@ Proved of every run:
   doesn't replace the article or the output is only tested.
 - **No file is made or changed** if the article's name ends in `.md` or `.markdown`, or if no word is
   found in a `--headword`. Nor is one if `--out` is given and standard input is empty, with no
-  `ARTICLE` or with `-`. Naming `/dev/stdin` isn't covered, and can empty the `--out` file.
+  `ARTICLE` or with `-`.
+- **An empty article never wipes the `--out` file.** However it arrives, nothing is written until the
+  system has said that `--out` isn't a file with bytes in it.
 
 Only parts of the rules for answers are proved:
 - **A new list never replaces a speaker's answers, and a wrong answers file stops the run.** It's

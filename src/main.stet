@@ -230,12 +230,25 @@ spec fn has_nothing_to_lose(found: io.Stat?) -> Bool {
 
 // A command that fails earlier in a pipe sends nothing, and `--out` may be an article's only copy.
 fn refuse_empty_input(options: Options, bytes: [u8]) {
-  claim fails == (options.article?.path() is none and bytes.size == 0 and options.out is not none)
-
-  if options.out is some(out) and options.article?.path() is none and bytes.is_empty() {
-    message = "standard input is empty, so nothing was saved to {out.text()}"
-    fail Failure { trouble: :bad_text, message }
+  claim if bytes.size > 0 or options.out is none {
+    succeeds
+  } else if options.article?.path() is none {
+    fails
+  } else {
+    if any io.stat(_) returned found { has_nothing_to_lose(found) } { succeeds }
   }
+
+  out = options.out else return
+  if not bytes.is_empty() { return }
+
+  var origin = "standard input"
+  if options.article is some(article) and article.path() is not none {
+    if saved_size(out) is none | some(0) { return }
+    origin = "{article.text()}"
+  }
+
+  message = "{origin} is empty, so nothing was saved to {out.text()}"
+  fail Failure { trouble: :bad_text, message }
 }
 
 fn write(path: Path?, text: Str) {
