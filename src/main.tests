@@ -230,6 +230,28 @@ test "lines that look alike go in order, and another article's are passed over" 
   })
 }
 
+test "a list can be answered over two rounds, though a guess's tag was wrapped" with scenarios {
+  with_tool(() => {
+    page = "<h1><span lang=\"mi\"\n  data-review=\"\">take</span></h1>\n<p>Haere mai</p>\n"
+      + "<h2>take</h2>\n<h3>take</h3>\n"
+    list =
+      "take.html:2: Māori! [take]\ntake.html:4: English? [take]\ntake.html:5: English? [take]\n"
+    in_place = "take.html -o take.html"
+    expect answer(page, list, in_place)
+      == CommandResult { stderr: "take.html:4: English? [take]\ntake.html:5: English? [take]\n" }
+
+    saved = read_file("take.html") else panic("it was saved")
+    expect answer(saved, list.replace("4: English?", "4: English!"), in_place) == CommandResult {
+      stderr: "answers.txt:1: unused answer: it fits no doubt\ntake.html:5: English? [take]\n",
+    }
+
+    expect read_file("take.html") == spelled_out(
+      "<h1><span lang=\"mi\"\n>take]</h1>\n<p>[mi Haere mai]</p>\n"
+        + "<h2>[en take]</h2>\n<h3>[en? take]</h3>\n"
+    )
+  })
+}
+
 test "each unused answer is reported, even with --review, and the others apply" with scenarios {
   with_tool(() => {
     kept = "<p><i lang=\"en\" data-review=\"\">take</i></p>\n<p>[en? take me]</p>\n"

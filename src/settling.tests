@@ -60,6 +60,12 @@ test "a tag's line breaks go, unless that would bring a doubt to another answer'
     == "<p><span lang=\"mi\"\r\n>take</span\n>\n<p>[en? take]"
 }
 
+test "a span that's split stays as a plain one, if either of its tags has a line break" {
+  lines: List<Str> = ["1: mi en! [a b]", "2: mi en! [c d]", "3: mi en! [e f]"]
+  expect settled("<p>[en? a b]<p><span lang=en\ndata-review>c d]<p>\n[en? e f</span\r\n>", lines)
+    == "<p>[mi a] [en b]<p><span\n>[mi c] [en d]]<p>\n<span>[mi e] [en f]</span\r\n>"
+}
+
 test "a span that's split stays as a plain one, if the text around its tags would join" {
   expect settled("&[en? #97; b c]", ["1: mi en! [b c]"]) == "&<span>#97; [mi b] [en c]]"
   expect settled("<[en? /1 b c]", ["1: mi en! [b c]"]) == "<<span>/1 [mi b] [en c]]"
