@@ -323,6 +323,50 @@ test "an answer leaves every byte before and after its run's spans" (
   expect settled.ends_with(after.trim_prefix("</span>"))
 }
 
+table Wrap   | source: Str {
+  unwrapped  | ""
+  line_feed  | "\n"
+  windows    | "\r\n  "
+  empty_line | "\n\n"
+}
+
+// Breaks lines inside the spans' start and end tags, as a formatter might.
+fn wrapped(article: Str, wraps: [Wrap]) -> Text {
+  var text = ""
+  for at, part in article.split_text("span") {
+    if at > 0 { text.add("span" + wraps[at % wraps.size].source) }
+    text.add(part)
+  }
+
+  text
+}
+
+// Returns what's on each line, leaving out all that's between a `<` and a `>`.
+fn text_by_line(article: Str) -> List<Text> {
+  var text = "", is_in_tag = false
+  for char in article.chars {
+    if char == '<' { is_in_tag = true }
+    if char == '\n' or not is_in_tag { text.push_char(char) }
+    if char == '>' { is_in_tag = false }
+  }
+
+  text.split('\n').map(line => "{line}")
+}
+
+test "answers move no word to another line, however the tags are wrapped" (
+  page: Page,
+  steps: List<Step>,
+  wraps: List<Wrap>,
+  replies: List<Reply>,
+) {
+  // A `<` that's only text would hide the words after it from `text_by_line`.
+  source = article_of(page, steps).replace("< ", "&lt; ")
+  marked = mark(wrapped(mark(source).text, wraps + [:line_feed]))
+  settled = settling.settle(marked, answered(marked, replies))
+  expect settled.unused.all(each => each.reason == :editors_markup)
+  expect text_by_line(settled.article.text) == text_by_line(marked.text)
+}
+
 // Returns the letters in each element that can set off a headword, counted from the article's
 // first.
 fn set_off_letters(source: Str) -> List<(Int, Int)> {

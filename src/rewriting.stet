@@ -57,6 +57,12 @@ spec fn is_answered(span: GuessSpan, phrases: [Phrase], article: Prose) -> Bool 
     and any phrase in phrases { phrase.first <= first and last <= phrase.run.last }
 }
 
+spec fn line_breaks_in(text: [u8]) -> Int { text.count(byte => byte == '\n') }
+
+spec fn keeps_lines(change: Replacement, source: [u8]) -> Bool {
+  line_breaks_in(change.tag) == line_breaks_in(source.slice(change.start, change.end) else [])
+}
+
 // Returns the changes in the source's order.
 pub fn changes(
   source: Str,
@@ -71,6 +77,9 @@ pub fn changes(
       is_tag_of(span, change) and is_answered(span, phrases, article)
     }
   }
+
+  // Each change has as many line breaks as it replaces, so no word moves to another line.
+  claim every change in result { keeps_lines(change, source) }
 
   fates = document.guess_spans.map(span => fate_of(span, phrases, article))
   var found = new_spans(fates, phrases, document, article)
