@@ -29,6 +29,7 @@
 14. A headword sways no other word. Each of those has the language and the doubt that it would have
     without `--headword`.
 15. An empty article never wipes an `--out` file, however it arrives.
+16. Applying answers moves no word to another line.
 
 ## Other rules
 - Articles are HTML, whole or as a fragment, or XHTML. Other XML, such as TEI, is refused if it has
@@ -93,9 +94,9 @@
 - An answered span whose words all get one language keeps its place, even around punctuation.
 - A `--review` file counts as answered even if the language before a `!` is misspelled, or the file
   isn't UTF-8. One that can't be read is refused. So is printing the article to the answers file.
-- Taking out an old tag could join the text around it, end a paragraph, or bring a doubt to another
-  answer's line. Just then, every rewritten tag keeps its line breaks, and a span that's split stays
-  as a plain `<span>` around the new ones.
+- A rewritten tag keeps its line breaks, just before its `>`. A span that's split stays as a plain
+  `<span>` around the new ones if either of its tags has one. Every split span stays so if taking one
+  out would join the text around it, or end a paragraph.
 - If answers would join words, as in `<i lang="mi">iwi</i>s`, so that a second run would change the
   article, none is applied, and each is reported as unused.
 - A word is whole in an element that has all of its letters. So `<b>hope</b>2` and `<b>‘hope’2</b>`

@@ -100,13 +100,17 @@ is unanswered. Any other line that isn't blank is refused with exit 1, and nothi
 The file may join many articles' lists. A line counts only if it names `ARTICLE` (`-` for standard
 input) or the `--out` file, exactly as you give them. Answers work on the untagged original too.
 
-An answer fits the doubt with the same line number and excerpt, so **answers go unused once their
-lines have moved**, or the words around them have changed. Apply them before you edit the article.
-Lines that share both go in order with their doubts, and none fits if their counts differ, so don't
-delete the unanswered ones. An answer is also unused if it has the wrong number of languages, or if
-its run is doubtful through an editor's own markup, such as `<i lang="mi" data-review>`, which has
-to be settled by hand. Each unused answer is reported on standard error, including one that an
-earlier run has already applied. The others still apply, and the exit code stays 0.
+An answer fits the doubt with the same line number and excerpt. Applying answers leaves every word on
+its line, so one list can be answered over several rounds. But a list can't show that someone has
+edited the article. **After an edit, an answer can settle another doubt that looks the same,** with no
+warning, or else go unused. So apply the answers before you edit, or make a new list afterwards.
+
+Lines that share a line number and an excerpt go in order with their doubts, and none fits if their
+counts differ, so don't delete the unanswered ones. An answer is also unused if it has the wrong
+number of languages, or if its run is doubtful through an editor's own markup, such as
+`<i lang="mi" data-review>`, which has to be settled by hand. Each unused answer is reported on
+standard error, including one that an earlier run has already applied. The others still apply, and
+the exit code stays 0.
 
 To keep a speaker's work safe, the command refuses with exit 2 if `--out` or `--review` is the
 answers file, or if the `--review` file has any answer in it. It can't stop the shell from writing
@@ -160,8 +164,9 @@ Only parts of the rules for answers are proved:
 - **An answer changes only its own run.** It's proved that an answer is only matched to a doubt with
   its line number and excerpt, and that the planned edits take out nothing but the tags of guess
   spans. The rest is only tested: that an answer which fits is used, that the right words get the
-  speaker's languages, and that no other byte changes. After lines have moved, an answer can match
-  another doubt that looks the same, with no warning.
+  speaker's languages, and that no other byte changes.
+- **Answers move no word to another line.** It's proved that each planned edit puts in as many line
+  breaks as it takes out. That the saved article then has each word on its line is only tested.
 
 Checked on every run, before anything is written: the new tags come in order and split no character,
 the output's tags nest, and no untagged word is left. If one of those fails, the command crashes and

@@ -44,8 +44,8 @@ fn fate_of(span: GuessSpan, phrases: [Phrase], article: Prose) -> Fate {
 }
 
 pub type Style =
-  | tidy      // just as the command writes sure words
-  | cautious  // an old tag keeps its line breaks, and a span that's split stays as a plain <span>
+  | tidy      // a span that's split is taken out, unless a tag of it has a line break to keep
+  | cautious  // every span that's split stays as a plain <span>
 
 spec fn is_tag_of(span: GuessSpan, change: Replacement) -> Bool {
   (change.start == span.start_tag.start and change.end == span.start_tag.end)
@@ -84,14 +84,17 @@ pub fn changes(
   fates = document.guess_spans.map(span => fate_of(span, phrases, article))
   var found = new_spans(fates, phrases, document, article)
   for at, span in document.guess_spans {
+    invariant every change in found { keeps_lines(change, source) }
+
     (start_tag, end_tag): (Text, Text) = match fates[at] {
       :kept => continue
       :settled(language) => (tags.start_tag(document, sure(language)), "</span>")
-      :split => if style == :tidy { ("", "") } else { ("<span>", "</span>") }
+      :split if style == :tidy and not is_wrapped(span, source) => ("", "")
+      :split => ("<span>", "</span>")
     }
 
-    found.push(replacing(source, span.start_tag, start_tag, style))
-    found.push(replacing(source, span.end_tag, end_tag, style))
+    found.push(replacing(source, span.start_tag, start_tag))
+    found.push(replacing(source, span.end_tag, end_tag))
   }
 
   // The sort is stable, so a new tag stays before an old one that begins at the same place.
@@ -101,11 +104,24 @@ pub fn changes(
 
 fn sure(language: Language) -> Verdict { Verdict { language, is_doubtful: false } }
 
-fn replacing(source: [u8], old_tag: Extent, new_tag: Str, style: Style) -> Replacement {
-  Extent { start, end } = old_tag
-  if style == :tidy { return Replacement { start, end, tag: new_tag.bytes } }
+fn line_breaks_of(tag: Extent, source: [u8]) -> List<u8> {
+  source[tag.start..tag.end].filter(byte => byte is '\r' | '\n')
+}
 
-  line_breaks = source[start..end].filter(byte => byte is '\r' | '\n')
+fn is_wrapped(span: GuessSpan, source: [u8]) -> Bool {
+  not line_breaks_of(span.start_tag, source).is_empty()
+    or not line_breaks_of(span.end_tag, source).is_empty()
+}
+
+// The old tag's line breaks go inside the new one. In the text, they could part a word or make an
+// empty line.
+fn replacing(source: [u8], old_tag: Extent, new_tag: Str) -> Replacement {
+  claim if not new_tag.bytes.has('\n') { keeps_lines(result, source) }
+
+  Extent { start, end } = old_tag
+  line_breaks = line_breaks_of(old_tag, source)
+  if line_breaks.is_empty() { return Replacement { start, end, tag: new_tag.bytes } }
+
   Replacement { start, end, tag: concat([new_tag.trim_suffix(">"), line_breaks, ">"]) }
 }
 
@@ -116,6 +132,8 @@ fn new_spans(
   document: Document,
   article: Prose,
 ) -> List<Replacement> {
+  claim every change in result { change.start == change.end and not change.tag.has('\n') }
+
   verdicts: List<Verdict?> = article.fragments.map(fragment => {
     span = try document.guessed_by.get(fragment.parent)
     if fates[span] != :split { return none }

@@ -27,7 +27,7 @@ pub fn settle(take tagged: Marked, entries: [Entry]) -> Settled {
   fit = fitting.fit(entries, tagged.doubts, document, article)
   if fit.decisions.is_empty() { return Settled { article: tagged, unused: fit.unused } }
 
-  // Taking out a tag can join the text around it, or move a doubt to another answer's line.
+  // Taking out a tag can join the text around it, or end a paragraph.
   phrases = rewriting.phrases_of(fit.decisions)
   for style in Style.all {
     changes = rewriting.changes(tagged.text, document, article, phrases, style)

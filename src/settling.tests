@@ -53,9 +53,10 @@ test "an answer sways no other word, and only the remaining doubts are listed" {
   expect once.unused == [Unused { number: 2, reason: :no_doubt }]
 }
 
-test "a tag's line breaks go, unless that would bring a doubt to another answer's line" {
+test "a tag keeps its line breaks" {
   broken = "<p><span lang=en\r\ndata-review>take</span\n>\n"
-  expect settled("{broken}<p>[en? mate]", ["2: mi! [take]"]) == "<p>[mi take]\n<p>[en? mate]"
+  expect settled("{broken}<p>[en? mate]", ["2: mi! [take]"])
+    == "<p><span lang=\"mi\"\r\n>take</span\n>\n<p>[en? mate]"
   expect settled("{broken}<p>[en? take]", ["2: mi! [take]"])
     == "<p><span lang=\"mi\"\r\n>take</span\n>\n<p>[en? take]"
 }

@@ -45,6 +45,7 @@ spec fn is_code_of(code: Str, language: Language) -> Bool {
 
 pub fn around(chosen: [Span], fragments: [Fragment], document: Document) -> List<Insertion> {
   claim wraps(result, chosen, fragments, document)
+  claim every insertion in result { not insertion.tag.has('\n') }
 
   var insertions = List<Insertion>()
   for span in chosen {
@@ -58,6 +59,7 @@ pub fn around(chosen: [Span], fragments: [Fragment], document: Document) -> List
 
 pub fn start_tag(document: Document, verdict: Verdict) -> Text {
   claim is_start_tag(result.bytes, verdict, document)
+  claim not result.bytes.has('\n')
 
   code = code_for(document, verdict.language)
   var tag = "<span lang=\"{code}\""
