@@ -154,6 +154,22 @@ test "a sample whose language is undecided teaches its words" with scenarios {
   })
 }
 
+test "a reference stays whole, though its name has a macron" with scenarios {
+  with_tool(() => {
+    start = "<?xml version=\"1.0\"?>\n"
+      + "<!DOCTYPE html [<!ENTITY Māori \"M&#257;ori\"><!ENTITY ā \"&#257;\">]>\n"
+      + "<html xmlns=\"http://www.w3.org/1999/xhtml\"><body>\n"
+    end = "</body></html>\n"
+    expect run_on("{start}<p>Read the &Māori; story.</p>\n<p>Haere mai ki te &ā; whare.</p>\n{end}")
+      == CommandResult {
+        stdout: start
+          + "<p><span lang=\"en\" xml:lang=\"en\">Read the &Māori; story</span>.</p>\n"
+          + "<p><span lang=\"mi\" xml:lang=\"mi\">Haere mai ki te &ā; whare</span>.</p>\n"
+          + end,
+      }
+  })
+}
+
 // Runs the command on take.html, with the short samples and answers.txt.
 fn answer(page: Str, list: Str, rest: Str = "take.html") -> CommandResult {
   write_file("mi.txt", short_maori)

@@ -75,6 +75,11 @@ test "a macron stays in its word however it's typed" {
 
 test "a reference is never split" {
   expect fragments_of("a&amp;b&own-name;c&#x2014;d R&D") == "a|b|c|d|R|D"
+  expect fragments_of("wh&ā;nau &a:b; &amp:c; &1a;") == "wh|nau"
+}
+
+test "what only resembles a reference still has words" {
+  expect fragments_of("&Māori &ā b; &1ā; &·a; &a×b; &;c") == "Māori|ā|b|1ā|a|a|b|c"
 }
 
 test "a word goes on through inline tags, but not past the end of its language" {
