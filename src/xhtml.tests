@@ -105,6 +105,57 @@ test "well-formed XHTML is accepted, and just its untagged words are tagged" (pa
   expect marked.text == page.source(`<span lang="mi" xml:lang="mi">whānau</span>`)
 }
 
+// The characters of a name, from productions 4 and 4a of the XML standard.
+const name_start_ranges: List<(Int, Int)> = [
+  (0x3a, 0x3a),
+  (0x41, 0x5a),
+  (0x5f, 0x5f),
+  (0x61, 0x7a),
+  (0xc0, 0xd6),
+  (0xd8, 0xf6),
+  (0xf8, 0x2ff),
+  (0x370, 0x37d),
+  (0x37f, 0x1fff),
+  (0x200c, 0x200d),
+  (0x2070, 0x218f),
+  (0x2c00, 0x2fef),
+  (0x3001, 0xd7ff),
+  (0xf900, 0xfdcf),
+  (0xfdf0, 0xfffd),
+  (0x10000, 0xeffff),
+]
+
+const name_ranges: List<(Int, Int)> =
+  name_start_ranges + [(0x2d, 0x2e), (0x30, 0x39), (0xb7, 0xb7), (0x300, 0x36f), (0x203f, 0x2040)]
+
+// Picks a character by its range, and by how far it is from one of that range's ends.
+data Pick { range: u8, offset: u32, is_from_top: Bool }
+
+fn Pick.among(self, ranges: [(Int, Int)]) -> Char {
+  (low, high) = ranges[Int(@range) % ranges.size]
+  offset = Int(@offset) % (high - low + 1)
+  code = if @is_from_top { high - offset } else { low + offset }
+  Char.of(u32(code)) else panic("each range has only characters")
+}
+
+test "a reference with any name that XML allows stays whole, and is no word" (
+  first: Pick,
+  rest: List<Pick>,
+) {
+  // The macron would be a word if the name were split, and keeps it from being one of HTML's.
+  name =
+    "{first.among(name_start_ranges)}ā" + rest.map(pick => "{pick.among(name_ranges)}").join("")
+  model = model_of("te whānau", "the family")
+  for (start, end) in [("<p>", ""), ("<html xmlns='x'>", "</html>")] {
+    for (before, after) in [("", ""), ("te ", " whānau"), ("the", "whānau"), ("&", ";")] {
+      usual = marking.mark("{start}{before}&Maori;{after}{end}", model)
+      expect usual.text.contains("&Maori;")
+      expect marking.mark("{start}{before}&{name};{after}{end}", model)
+        == marking.Marked { ..usual, text: usual.text.replace("Maori", name) }
+    }
+  }
+}
+
 const html_names = """
   a area b base body br button caption code col dd div dl embed h1 head hr html iframe img input li
   link math meta object option p param plaintext script source span svg table td title tr track wbr
