@@ -12,7 +12,8 @@
 1. My wording, macrons and markup come out byte for byte. Tags are only added, except that an
    answer rewrites the spans of its run.
 2. Words that already have a language tag keep that language, unless it's a guess that's answered.
-3. A new tag never crosses another tag, and never lands inside a tag, a comment or a script.
+3. A new tag never crosses another tag, and never lands inside a tag, a reference, a comment or a
+   script.
 4. Running the command on its own output adds nothing.
 5. A spelling that both languages share, such as "take", follows the words around it, unless it's
    a headword that's set off.
@@ -65,7 +66,8 @@
   italics and links. A line ends at LF or CR LF.
 - A word goes on through inline tags, as in `<b>whaka</b>papa`, but ends at `<del>`, `<q>`, `<sub>`,
   `<sup>` or a hyphen. A possessive such as "iwi's" takes its stem's language. An unknown reference
-  such as `&name;` isn't a word.
+  isn't a word, if its name is one that XML allows, as in `&Māori;` or `&a:b;`, or has only ASCII
+  letters, digits, `_`, `-` and `.`. That holds in HTML too.
 - Words are compared without case. A macron may be part of its letter, a combining mark or a
   reference, but "māte" is neither "mate" nor "mäte".
 - A word is doubtful if the odds for its label are under about twelve to one, if it has a letter that

@@ -186,6 +186,7 @@ Only tested:
 - A page whose language is undecided gets the same spans and doubts as one with no language.
 - On generated XHTML with doctypes, comments, CDATA and scripts that hold scraps of markup: just its
   words are tagged. By hand, an XML parser found the same page in the output, but for the spans.
+- A reference stays whole and is no word, with names drawn from all that XML allows.
 - An address hides its own words, and none of its neighbors.
 - The labels and doubts match a search of every possible labeling.
 - On twelve lines of prose that aren't in the samples, at most 3% of the words are wrong, and each of

@@ -6,6 +6,7 @@ import unicode
 import ./addresses
 import ./elements { Gap }
 import ./markup { Document, Piece, Scope, Stretch }
+import ./xml_syntax
 
 // `start..end` is in the prose's text, and `gap` is what parts the word from the one before.
 pub data Word { start: Size, end: Size, gap: Gap, scope: Scope }
@@ -78,8 +79,8 @@ fn kind_of(char: Char) -> Kind {
 // One character or reference, which no tag may split.
 data Unit { char: Char, size: Size }
 
-const reference_name =
-  ascii_set_where(c => c is 'a'..='z' | 'A'..='Z' | '0'..='9' | '_' | '-' | '.')
+// Unlike an XML name, one of these may begin with a digit, a hyphen or a dot.
+const ascii_name = ascii_set_where(c => c is 'a'..='z' | 'A'..='Z' | '0'..='9' | '_' | '-' | '.')
 
 fn first_unit(text: Str) -> Unit {
   claim 0 < result.size <= text.size
@@ -88,7 +89,7 @@ fn first_unit(text: Str) -> Unit {
   if char != '&' { return Unit { char, size } }
 
   // XML can declare names of its own, so an unknown `&name;` is kept whole too.
-  name_end = text.skip(1, reference_name)
+  name_end = max(xml_syntax.name_end(text, 1), text.skip(1, ascii_name))
   if name_end > 1 and text.get(name_end) == ';' and html.entity(text[1..name_end]) is none {
     return Unit { char: '\u{fffd}', size: name_end + 1 }
   }

@@ -68,6 +68,22 @@ pub fn is_name_at(source: [u8], at: Size) -> Bool {
   source.decode_char(at) is some((char, _)) and can_begin_name(char)
 }
 
+// Returns where the name at `start` ends, which is `start` if none begins there.
+pub fn name_end(source: [u8], start: Size) -> Size {
+  if not is_name_at(source, start) { return start }
+
+  var end = start
+  while source.decode_char(end) is some((char, size)) and can_be_in_name(char) { end += size }
+  end
+}
+
+// This is the XML standard's NameChar.
+table can_be_in_name(char: Char) -> Bool {
+  '-' or '.' or '0'..='9' or '·' => true
+  '\u{300}'..='\u{36f}' or '\u{203f}'..='\u{2040}' => true
+  else                           => can_begin_name(char)
+}
+
 // This is the XML standard's NameStartChar.
 table can_begin_name(char: Char) -> Bool {
   'a'..='z' or 'A'..='Z' or '_' or ':' => true
