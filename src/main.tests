@@ -170,6 +170,24 @@ test "a reference stays whole, though its name has a macron" with scenarios {
   })
 }
 
+test "a pasted page ends nothing around it, and the outer languages go on after it" with scenarios {
+  with_tool(() => {
+    settled = `<html><body><p lang="mi">Kia ora <html><body>te whare</body></html> more hope</p>`
+      + "</body></html>"
+    expect run_on(settled) == CommandResult { stdout: settled }
+
+    start = "<html lang=\"en-NZ\"><body>\n"
+      + "<p lang=\"mi\">Kia ora <html><body>the boat</body></html> the old house</p>\n"
+      + "<html lang=\"fr\"><body>Bonjour</body></html>\n"
+    expect run_on("{start}<p>He aha te take? Read the story.</p>\n</body></html>\n")
+      == CommandResult {
+        stdout: start
+          + `<p><span lang="mi">He aha te take</span>? <span lang="en-NZ">Read the story</span>.</p>`
+          + "\n</body></html>\n",
+      }
+  })
+}
+
 // Runs the command on take.html, with the short samples and answers.txt.
 fn answer(page: Str, list: Str, rest: Str = "take.html") -> CommandResult {
   write_file("mi.txt", short_maori)

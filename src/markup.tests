@@ -101,6 +101,28 @@ test "a page that's pasted inside an element isn't the page" {
   expect outline(`<div><html lang="mi"><body>a</body></html>b</div>`) == "mi:a|b"
 }
 
+test "nothing in a pasted page ends an element around it" {
+  around = each("", "<html><body>", "<div><html><body>")
+  closer = if around.starts_with("<div>") { "</div>" } else { "" }
+  for (name, inside) in [
+    ("p", "<p>b</p>"),
+    ("p", "<h1>b</h1>"),
+    ("p", "<p><ul></ul></p>b"),
+    ("p", "<html><body></body></html>b"),
+    ("li", "<li>b"),
+    ("td", "</td>b"),
+  ] {
+    for page in [
+      "<html><body>{inside}</body></html>",
+      "<!DOCTYPE html><HTML><head><title>x</title><BODY>{inside}</HTML>",
+      "<head><body>{inside}</body>",
+      "<html>{inside}</html>",
+    ] {
+      expect outline("{around}<{name} lang=mi>a{page}c</{name}>d{closer}") == "mi:a|mi:b|mi:c|d"
+    }
+  }
+}
+
 test "a language ends where an end tag was left out" {
   expect outline(`<p lang=mi>a<p>b`) == "mi:a|b"
   expect outline(`<div><p lang=mi>a</div>b`) == "mi:a|b"
