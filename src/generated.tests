@@ -2,7 +2,7 @@
 // mistake in our own reader can't hide itself.
 import html
 import ./answers
-import ./articles { Page, Step, abbreviated, article_of }
+import ./articles { Bit, Page, Step, abbreviated, article_of }
 import ./context
 import ./fitting
 import ./helpers { headwords_of, model_of }
@@ -165,6 +165,33 @@ test "a pasted page changes no language around it" (page: Page, steps: List<Step
   quoted = "<blockquote lang='fr'>{pasted} te</blockquote>"
   expect mark(quoted).text == quoted
   expect scopes_in("<div>{pasted} te</div>").last() == :untagged
+}
+
+// No start tag ends an element that HTML doesn't define, and such an element ends no other.
+test "wherever a page is pasted, it's read as if an element of its own held it" (
+  page: Page,
+  before: List<Step>,
+  after: List<Step>,
+  pasted_page: Page,
+  pasted_steps: List<Step>,
+) {
+  if page.is_xhtml or pasted_page == :fragment { return }
+
+  // The page takes the place of each comment. With no <body> tag, words begin the outer body.
+  start = if page == :fragment { "<html lang='en'>te " } else { "" }
+  outer = start + article_of(page, before + [:add(:comment, [])] + after)
+  stray = if pasted_page.is_xhtml { "" } else { "</p></li></td>" }
+  pasted =
+    article_of(pasted_page, pasted_steps).replace("</body ></html >", "{stray}</body></html>")
+  bare = outer.replace(Bit.comment.source, "{pasted} te ")
+  held = outer.replace(Bit.comment.source, "<entry>{pasted}</entry> te ")
+  for (source, model) in [(bare, held), (abbreviated(bare), abbreviated(held))] {
+    expected = mark(model)
+    expect mark(source) == marking.Marked {
+      ..expected,
+      text: expected.text.replace("<entry>", "").replace("</entry>", ""),
+    }
+  }
 }
 
 test "a second run adds nothing and lists the same doubts, with any samples" (
