@@ -31,6 +31,7 @@
     without `--headword`.
 15. An empty article never wipes an `--out` file, however it arrives.
 16. Applying answers moves no word to another line.
+17. A pasted page never undoes an editor's tag.
 
 ## Other rules
 - Articles are HTML, whole or as a fragment, or XHTML. Other XML, such as TEI, is refused if it has
@@ -76,10 +77,13 @@
 - Nothing is learned from a doubtful run in a sample, or from an untagged word with a macron in an
   English sample.
 - HTML may leave out the end tags that its standard lets it, except within SVG or MathML, and have a
-  stray `</p>` or `</br>`. No language ends at the page's `</body>` or `</html>`. A page that's
-  pasted inside an element is read as any other elements are. But one that's pasted straight into an
-  HTML page's `<body>` or `<p>` ends that page, and takes its place. From there on, a value such as
-  `lang=""` on `<html>` or `<body>` counts as a third language.
+  stray `</p>` or `</br>`. No language ends at the page's `</body>` or `</html>`.
+- A page is pasted if its `<html>` or `<body>` starts inside another element, or in another page's
+  body before that page's `</body>` or `</html>`. Words or markup begin a body that has no `<body>`
+  tag. A page that comes after those end tags is joined: it ends the last one, and takes its place.
+- No start tag in a pasted page ends an element around it, and nor does a stray `</p>`, `</li>` or the
+  like. But if no `</body>` or `</html>` is still to come, apart from those that end the article, such
+  an end tag closes the outer element, and the pasted page with it.
 - A table ends an open paragraph, even with no doctype. Where a block is written inside inline tags,
   as in `<p lang="mi"><b><div>`, it keeps the paragraph's language, though a browser would end that.
 - A page is XHTML if it has an XML declaration or `<html xmlns>`, and then needs every end tag. Its

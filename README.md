@@ -49,6 +49,12 @@ Māori.
 `<body>`. English or Māori there is only the page's default. An empty value, `und`, `mul`, or English
 or Māori with an underscore, such as `en_NZ`, leaves the page's language undecided, and it's tagged
 as if it had none. A page in a third language, such as `fr` or `fr_FR`, comes back with no new tags.
+
+**A pasted page** is one that starts inside another's `<body>`, before that one's `</body>` or
+`</html>`. It ends nothing around it, and the outer languages go on after it. But a language on its
+`<html>` or `<body>` settles its words, even if that's English, Māori or an empty value, so they get no
+new tags. Delete that attribute to have them tagged.
+
 NOTES.md has the finer rules.
 
 ## Naming the headword
@@ -122,9 +128,8 @@ The proofs hold for every input, but don't rule out a crash. None says that a la
 a wrong one is marked doubtful.
 
 They also leave out the two ends of a run, which are only tested. One is reading the HTML: finding
-its text and its words, and which element and language each has. That's known to go wrong for a page
-that's pasted into another (see REVIEWS.md). The other is saving or printing the finished text, whole
-and unaltered.
+its text and its words, and which element and language each has. The other is saving or printing the
+finished text, whole and unaltered.
 
 Proved of tagging, which is all that a run without `--answers` does:
 - **Only spans are added.** Taking them out gives back the article, byte for byte. Each goes around a
@@ -183,6 +188,7 @@ Only tested:
 - On those articles, with generated answers: each answered word gets a sure span, an editor's markup
   is left alone, and every byte before and after an answered run's spans stays as it was.
 - On those articles, with headwords: just the letters that are set off become sure Māori.
+- A page that's pasted anywhere in those articles is read as if an element of its own held it.
 - A page whose language is undecided gets the same spans and doubts as one with no language.
 - On generated XHTML with doctypes, comments, CDATA and scripts that hold scraps of markup: just its
   words are tagged. By hand, an XML parser found the same page in the output, but for the spans.

@@ -87,6 +87,11 @@ pub fn is_ended_by(open: Str, next: Str) -> Bool {
   }
 }
 
+// Whether an element begins a page's body, if it comes before any <body> tag.
+pub fn is_content(name: Str) -> Bool {
+  name is not "html" | "head" | "body" and not belongs_in_head(name)
+}
+
 table belongs_in_head(name: Str) -> Bool {
   "base" or "basefont" or "bgsound" or "link" or "meta" or "noframes" or "noscript" => true
   "script" or "style" or "template" or "title" => true

@@ -77,7 +77,10 @@ type Element {
   start: Int = -1,
   scope: Scope = :untagged,
   is_verbatim: Bool = false,
-  is_xml: Bool = false,  // whether XML's rules hold inside it, as in XHTML and <svg>
+  is_xml: Bool = false,          // whether XML's rules hold inside it, as in XHTML and <svg>
+  is_page: Bool = false,         // whether it's the page's own <html> or <body>
+  is_pasted: Bool = false,       // whether it's the outermost element of a pasted page
+  encloses_pages: Bool = false,  // in an <html>, whether a page that began here would be pasted
 }
 
 fn Element.needs_end_tag(self) -> Bool { @is_xml or not elements.has_optional_end(@name) }
@@ -90,7 +93,7 @@ type Reader {
   document: Document = Document {},
   last_void: (Text, Size)? = none,  // the last tag such as <br>, with no slash, and where it ended
   has_page_ended: Bool = false,     // whether the latest page has had its </body> or </html>
-  has_pasted_page: Bool = false,    // whether a page has begun in the middle of another's body
+  last_page_end: Int? = none,       // what `last_inner_page_end` gives, once that's been needed
 }
   claim are_in_order(@document.pieces) and end_by(@document.pieces, @at)
 
@@ -159,8 +162,11 @@ fn Reader.text_end(self) -> Size {
 
 fn Reader.read_text(edit self) {
   end = @text_end()
-  if @innermost().name == "head" and not @innermost().is_xml and not @source[@at..end].is_blank() {
-    _ = @open.pop()  // Words begin the body, even if the page never says so.
+
+  // Words begin the body, even if the page never says so.
+  if @innermost().name is "html" | "head" and not @source[@at..end].is_blank() {
+    if @innermost().name == "head" and not @innermost().is_xml { _ = @open.pop() }
+    @open[@open.size - 1].encloses_pages = true
   }
 
   parent = @innermost()
@@ -235,10 +241,8 @@ fn Reader.read_start_tag(edit self) {
     fail Malformed { at: start, fault: :not_xhtml(tag.name) }
   }
 
-  if @find_implied_end(name => elements.is_ended_by(name, tag.name)) is some(depth) {
-    if is_page(tag.name, @open[..depth]) { @note_next_page() }
-    @close_from(depth, start)
-  }
+  @close_implied(tag.name, start)
+  if elements.is_content(tag.name) { @open[@open.size - 1].encloses_pages = true }
 
   if declares_xhtml(tag) or (tag.name == "html" and @innermost().is_xml) {
     @document.is_xhtml = true
@@ -257,38 +261,63 @@ fn Reader.read_start_tag(edit self) {
   if html.is_void(tag.name) or (tag.is_self_closing and is_xml) { return }
 
   is_verbatim = @innermost().is_verbatim or elements.is_verbatim(without_prefix(tag.name))
-  scope = @scope_inside(tag)
+  is_pasted = @begins_pasted_page(tag.name)
+  is_page = not is_pasted and can_be_page(tag.name, @open)
+  if is_page { @has_page_ended = false }
+  scope = @scope_inside(tag, is_page)
   if @with_guesses and scope is :doubtful(_) { @note_guess(tag, start) }
-  @open.push(Element { name: tag.name, start, scope, is_verbatim, is_xml })
+  @open.push(Element {
+    name: tag.name,
+    start,
+    scope,
+    is_verbatim,
+    is_xml,
+    is_page,
+    is_pasted,
+    encloses_pages: is_pasted,
+  })
+
   if elements.holds_raw_text(tag.name) { @skip_raw_text(tag.name) }
 }
 
 // A namespace may be given by a prefix, as in `<m:math>` or `<svg:style>`.
 fn without_prefix(name: Str) -> Str { name.cut(':').1 else name }
 
-// Whether an element is the page's own <html> or <body>, and not one that was pasted into it.
-fn is_page(name: Str, ancestors: [Element]) -> Bool {
-  name is "html" | "body" and ancestors.all(element => element.name is "" | "html")
+// Whether an element is where the page's own <html> or <body> would be.
+fn can_be_page(name: Str, ancestors: [Element]) -> Bool {
+  name is "html" | "body"
+    and ancestors.all(element => element.name is "" | "html" and not element.is_pasted)
 }
 
-// A second <html> or <body> ends the first, even if it was pasted straight into the first's body.
-fn Reader.note_next_page(edit self) {
-  if not @has_page_ended and @innermost().name is not "html" | "head" { @has_pasted_page = true }
-  @has_page_ended = false
+// Whether a start tag here begins a page in the middle of another's body.
+fn Reader.begins_pasted_page(self, name: Str) -> Bool {
+  if name is not "html" | "body" { return false }
+
+  is_joined =
+    @has_page_ended and not @open[1..].any(element => element.needs_end_tag() or element.is_pasted)
+  if is_joined { return false }
+
+  parent = @open.last_where(element => element.name != "head")
+    else panic("the document itself is always open")
+  match parent.name[..] {
+    "" => false
+    "html" => name == "html" and parent.encloses_pages
+    else => true
+  }
 }
 
 fn written_language(tag: html.Tag) -> Str? { tag.get("xml:lang") else tag.get("lang") }
 
 // Returns the scope that a start tag opens, and notes the page's default language.
-fn Reader.scope_inside(edit self, tag: html.Tag) -> Scope {
+fn Reader.scope_inside(edit self, tag: html.Tag, is_page: Bool) -> Scope {
   written = written_language(tag) else return @innermost().scope
   language = Language.of_tag(written)
-  if is_page(tag.name, @open) and language is not none {
+  if is_page and language is not none {
     @document.page_tag = written.trim()
     return :untagged
   }
 
-  if is_page(tag.name, @open) and not @has_pasted_page and is_undecided(written) {
+  if is_page and is_undecided(written) {
     @document.page_tag = none
     return :untagged
   }
@@ -322,13 +351,24 @@ fn Document.note_end_tag(edit self, element_start: Int, end_tag: Extent) {
   if span.start_tag.start == element_start { span.end_tag = end_tag }
 }
 
+// Closes the elements whose end tags were left out before the start tag `next`.
+fn Reader.close_implied(edit self, next: Str, end: Size) {
+  // All that a pasted page can end is its own head, if it has no <html>.
+  is_pasted = @begins_pasted_page(next)
+  found = @find_implied_end(
+    name => elements.is_ended_by(name, next) and (name == "head" or not is_pasted)
+  )
+  if found is some(depth) { @close_from(depth, end) }
+}
+
 // Returns the depth of the outermost element that `ends` picks, among the innermost ones that need
-// no end tag.
+// no end tag. It looks no further out than a pasted page.
 fn Reader.find_implied_end(self, ends: fn(Str) -> Bool) -> Int? {
   var found: Int? = none
   for depth, element in reverse @open {
     if element.needs_end_tag() { break }
     if ends(element.name) { found = depth }
+    if element.is_pasted { break }
   }
 
   found
@@ -354,13 +394,14 @@ fn Reader.read_end_tag(edit self) {
     fail Malformed { at: start, fault: :not_empty(name) }
   }
 
-  role = elements.role(name)
-  @document.pieces.push(:tag(role))
+  @document.pieces.push(:tag(elements.role(name)))
 
-  // Only the end of a block can stand for end tags that were left out inside it.
-  depth = @open.find_last_where(
-    element => element.name == name or role != :block or element.needs_end_tag()
-  ) else panic("the document itself is always open")
+  // A pasted page that has no end tags of its own ends with the element around it.
+  var depth = find_blocker(name, @open)
+  if @open[depth].keeps_in(name) and not @has_page_end_after(start) {
+    depth = find_blocker(name, @open[..depth])
+  }
+
   blocker = @open[depth]
   if blocker.name == name {
     if blocker.scope is :doubtful(_) {
@@ -368,8 +409,11 @@ fn Reader.read_end_tag(edit self) {
     }
 
     // A browser puts what follows </body> or </html> in the elements that were open before it.
-    if blocker.is_xml or not is_page(name, @open[..depth]) {
+    if blocker.is_xml or not blocker.is_page {
       @close_from(depth, start)
+
+      // A page that comes after this </body> is joined to its page, and not pasted into it.
+      if name == "body" { @open[depth - 1].encloses_pages = false }
     } else {
       @has_page_ended = true
     }
@@ -380,6 +424,40 @@ fn Reader.read_end_tag(edit self) {
   } else {
     fail Malformed { at: start, fault: :never_opened(name) }
   }
+}
+
+// Returns the depth of the element that an end tag closes, or of the one that's in its way. Only
+// the end of a block can stand for end tags that were left out inside it.
+fn find_blocker(name: Str, open: [Element]) -> Size {
+  is_block = elements.role(name) == :block
+  open.find_last_where(
+    element => element.name == name
+      or not is_block
+      or element.needs_end_tag()
+      or element.keeps_in(name)
+  ) else panic("the document itself is always open")
+}
+
+// A stray end tag in a pasted page, such as `</p>`, mustn't close an element around that page.
+fn Element.keeps_in(self, end_tag: Str) -> Bool {
+  @is_pasted and not @is_xml and @name != end_tag and elements.has_optional_end(end_tag)
+}
+
+fn Reader.has_page_end_after(edit self, at: Size) -> Bool {
+  last = @last_page_end else last_inner_page_end(@source)
+  @last_page_end = last
+  last > at
+}
+
+// Returns where the last `</body>` or `</html>` is, apart from those that end the article, or -1.
+fn last_inner_page_end(source: Str) -> Int {
+  lowercase = source.lower_ascii()
+  inner = lowercase.trim_end().trim_suffix("</html>").trim_end().trim_suffix("</body>")
+  max(find_last_text(inner, "</body"), find_last_text(inner, "</html"))
+}
+
+fn find_last_text(text: Str, part: Str) -> Int {
+  if text.cut_last_text(part) is (before, some(_)) { before.size } else { -1 }
 }
 
 fn Reader.follows_void(self, name: Str, at: Size) -> Bool {

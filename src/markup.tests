@@ -123,6 +123,35 @@ test "nothing in a pasted page ends an element around it" {
   }
 }
 
+test "a page is pasted if the outer body has begun, even with no <body> tag" {
+  for start in ["<body>a", "a", "<head>a", "<h1>a</h1>"] {
+    source = "<html lang=en-NZ>{start}<html lang=mi><body lang=en>b</body></html>c"
+    expect outline(source) == "a|en:b|c" and read(source).page_tag == "en-NZ"
+  }
+
+  expect outline("<body>a<html lang=fr><body>b</body></html>c") == "a|other:b|c"
+  expect outline("<html><body>a<body lang=fr>b</body>c") == "a|other:b|c"
+}
+
+test "a pasted page with no end tags ends with the element around it" {
+  end = each("", "</body>", "</BODY>\n</html>")
+  for name in ["p", "li", "td", "div"] {
+    expect outline("<html><body><{name} lang=mi>a<html lang=fr><body>b</{name}>c{end}")
+        .trim_suffix("|\n")
+      == "mi:a|other:b|c"
+  }
+}
+
+test "a page that follows another's </body> or </html> is joined to it, and not pasted" {
+  pasted = each("", "<html lang=fr><body></body></html>")
+  end = each("</body>", "</html>", "</body></html>")
+  next = each("<html lang=en><body>", "<html lang=''>", "<body lang=en>")
+  expect outline("<html><body><p lang=mi>a{pasted}{end}{next}b") == "mi:a|b"
+  expect outline("<body>a</body><html lang=en><body>b") == "a|b"
+  expect outline("<div><html lang=fr><body>a</body><html><body>b</div>") == "other:a|b"
+  expect outline("<html>a</html><html>b<html lang=en>c</html>d") == "a|b|en:c|d"
+}
+
 test "a language ends where an end tag was left out" {
   expect outline(`<p lang=mi>a<p>b`) == "mi:a|b"
   expect outline(`<div><p lang=mi>a</div>b`) == "mi:a|b"

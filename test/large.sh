@@ -32,6 +32,9 @@ check wide
 { repeat 100000 'wha<b>ka</b>'; echo; } > one-word
 check one-word
 
+{ repeat 100000 '<html><body></p>te '; echo; } > pasted
+check pasted
+
 # Answers all of a file's doubts alike. None may be left, and a second run may change nothing.
 settle() {
   "$PROGRAM" -m mi -e en "$1" -o settled -r list
