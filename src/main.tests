@@ -188,6 +188,43 @@ test "a pasted page ends nothing around it, and the outer languages go on after 
   })
 }
 
+test "a line that holds a comment isn't empty, and one that's empty parts words" with scenarios {
+  with_tool(() => {
+    page = "<p>They\n<!-- check -->\ntake.</p>\n<p>Ko te\n  <!-- a -->\n  <?page 2?>\n  take.</p>\n"
+      + "<p>Ko te\n<!-- b -->\n\ntake.</p>\n"
+    expect run_on(page) == CommandResult {
+      stdout: spelled_out(
+        "<p>[en They\n<!-- check -->\ntake].</p>\n"
+          + "<p>[mi Ko te\n  <!-- a -->\n  <?page 2?>\n  take].</p>\n"
+          + "<p>[mi Ko te]\n<!-- b -->\n\n[en? take].</p>\n"
+      ),
+      stderr: "-:11: English? [take]\n",
+    }
+  })
+}
+
+test "a recording or a figure with no words parts its neighbors as <img> does" with scenarios {
+  with_tool(() => {
+    for media in [
+      `<img src="a.png">`,
+      `<audio><source src="a.mp3"></audio>`,
+      `<video><source src="a.mp4"><track src="a.vtt"></video>`,
+      `<picture><img src="a.png"></picture>`,
+      `<svg><g><path d="M0 0"/></g></svg>`,
+      "<math><mi>x</mi></math>",
+    ] {
+      expect run_on("<p>Ko te {media} take.</p>\n") == CommandResult {
+        stdout: spelled_out("<p>[mi Ko te] {media} [mi? take].</p>\n"),
+        stderr: "-:1: Māori? Ko te [take]\n",
+      }
+    }
+
+    expect run_on(`<p><audio src="a.mp3">Read the story</audio></p>`) == CommandResult {
+      stdout: spelled_out(`<p><audio src="a.mp3">[en Read the story]</audio></p>`),
+    }
+  })
+}
+
 // Runs the command on take.html, with the short samples and answers.txt.
 fn answer(page: Str, list: Str, rest: Str = "take.html") -> CommandResult {
   write_file("mi.txt", short_maori)
