@@ -4,6 +4,9 @@
 - Should an empty article leave an old `--review` list alone? "An empty article never wipes a file",
   but it's still accepted unless `--out` is at risk. Today its empty list replaces the old one, as any
   list does. A list that has answers is never replaced.
+- Should a recording with fallback words leave the sentence around it whole too? Today its `<source>`
+  still cuts that sentence, even if the words already have a language and so need no tag. If those
+  didn't count, tagging or answering them would change the excerpts of the doubts beside them.
 - Should `--headword` settle a headword that an earlier run has already tagged, or at least one that
   it only guessed? Rules 1, 2 and 4 forbid that, so today the old tag stays, and a guess stays listed
   until it's answered.
@@ -64,7 +67,11 @@
   number, it may lie inside a span.
 - A button, a label, ruby and any element that HTML doesn't define count as blocks. Words don't sway
   each other across a block or an empty line, and sway each other less across punctuation, bold,
-  italics and links. A line ends at LF or CR LF.
+  italics and links. A line ends at LF or CR LF, and isn't empty if it holds a tag, a comment, CDATA
+  or a processing instruction.
+- An `<audio>`, `<video>`, `<picture>`, SVG or MathML with no words parts its neighbors just as `<img>`
+  does, whatever it holds, and even with a prefix. A recording's fallback words are tagged. If it has
+  any, `<video>`, `<picture>`, `<source>` and `<track>` count as blocks.
 - A word goes on through inline tags, as in `<b>whaka</b>papa`, but ends at `<del>`, `<q>`, `<sub>`,
   `<sup>` or a hyphen. A possessive such as "iwi's" takes its stem's language. An unknown reference
   isn't a word, if its name is one that XML allows, as in `&Māori;` or `&a:b;`, or has only ASCII

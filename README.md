@@ -189,6 +189,8 @@ Only tested:
   is left alone, and every byte before and after an answered run's spans stays as it was.
 - On those articles, with headwords: just the letters that are set off become sure Māori.
 - A page that's pasted anywhere in those articles is read as if an element of its own held it.
+- Anywhere in those articles, a comment on a line of its own cuts no sentence, and a recording or a
+  figure with no words parts its neighbors as `<img>` does.
 - A page whose language is undecided gets the same spans and doubts as one with no language.
 - On generated XHTML with doctypes, comments, CDATA and scripts that hold scraps of markup: just its
   words are tagged. By hand, an XML parser found the same page in the output, but for the spans.

@@ -32,6 +32,10 @@ pub table role(name: Str) -> Role {
   else                                       => :block
 }
 
+// Whether the element is a recording or a figure. One that has no words parts its neighbors as
+// <img> does, whatever the roles of its own tags and of those inside it.
+pub fn is_media(name: Str) -> Bool { name is "audio" | "video" | "picture" | "svg" | "math" }
+
 // Whether the element sets off a headword, if that's all that it holds.
 pub table sets_off(name: Str) -> Bool {
   "h1" or "h2" or "h3" or "h4" or "h5" or "h6" or "dt" => true

@@ -36,6 +36,16 @@ test "code, menus, pictures and formulas are left alone, and no span holds one" 
   }
 }
 
+test "a recording's fallback words are tagged, and its tags then keep their own roles" {
+  for name in names("audio video picture") {
+    expect marked("te <{name}><source><p>the family</p></{name}> iwi")
+      == "[mi te] <{name}><source><p>[en the family]</p></{name}> [mi iwi]"
+  }
+
+  source = "a <audio>b</audio> c <video>d<svg></svg></video> e"
+  expect prose_of(source).words[1..].map(word => word.gap) == [:pause, :pause, :passage, :passage]
+}
+
 test "a formula, a picture or a script is left alone under a namespace's prefix too" {
   for name in names("m:math mml:math svg:svg svg:style h:script") {
     expect untagged("<html xmlns>a<{name}>b<x:y>c</x:y></{name}>d</html>") == "a d"

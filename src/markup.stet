@@ -20,8 +20,14 @@ pub const review_attribute = "data-review"
 // Text with no markup in it. `parent` tells its innermost element from every other.
 pub data Stretch { start: Size, end: Size, parent: Int, scope: Scope }
 
-// Comments, and text that isn't prose, have no piece.
-pub type Piece = text(Stretch) | tag(Role) | fence
+// Text that isn't prose has no piece.
+pub type Piece =
+  | text(Stretch)
+  | tag(Role)
+  | fence
+  | comment      // or any other markup that isn't shown and parts no words
+  | media_start  // just before the start tag of a recording or a figure
+  | media_end    // just after its end tag
 
 pub data Extent { start: Size, end: Size }
 
@@ -111,7 +117,7 @@ pub fn read(source: Str, with_guesses: Bool = false) -> Document {
       :text => reader.read_text()
       :start_tag => reader.read_start_tag()
       :end_tag => reader.read_end_tag()
-      :empty_end_tag => reader.at += "</>".size
+      :empty_end_tag => reader.read_empty_end_tag()
       :comment => reader.read_comment()
     }
   }
@@ -178,12 +184,15 @@ fn Reader.read_text(edit self) {
   @at = end
 }
 
+fn Reader.read_empty_end_tag(edit self) {
+  @document.pieces.push(:comment)
+  @at += "</>".size
+}
+
 fn Reader.read_comment(edit self) {
   is_xml = @innermost().is_xml or @is_xml_page()
-  if is_xml and Section.at_start_of(@source[@at..]) == :cdata {
-    @document.pieces.push(:tag(:object))
-  }
-
+  is_shown = is_xml and Section.at_start_of(@source[@at..]) == :cdata
+  @document.pieces.push(if is_shown { :tag(:object) } else { :comment })
   if not (is_xml and @skip_xml_section()) { @at = scan.comment(@source, @at).end }
 }
 
@@ -248,6 +257,8 @@ fn Reader.read_start_tag(edit self) {
     @document.is_xhtml = true
   }
 
+  is_media = elements.is_media(without_prefix(tag.name))
+  if is_media { @document.pieces.push(:media_start) }
   @document.pieces.push(:tag(elements.role(tag.name)))
 
   // A span around a tooltip would give it a language, and nobody has read its words.
@@ -258,7 +269,10 @@ fn Reader.read_start_tag(edit self) {
   is_xml =
     @innermost().is_xml or tag.name is "svg" | "math" or (tag.name == "html" and @document.is_xhtml)
   if html.is_void(tag.name) and not tag.is_self_closing { @last_void = (tag.name, @at) }
-  if html.is_void(tag.name) or (tag.is_self_closing and is_xml) { return }
+  if html.is_void(tag.name) or (tag.is_self_closing and is_xml) {
+    if is_media { @document.pieces.push(:media_end) }
+    return
+  }
 
   is_verbatim = @innermost().is_verbatim or elements.is_verbatim(without_prefix(tag.name))
   is_pasted = @begins_pasted_page(tag.name)
@@ -404,6 +418,7 @@ fn Reader.read_end_tag(edit self) {
 
   blocker = @open[depth]
   if blocker.name == name {
+    if elements.is_media(without_prefix(name)) { @document.pieces.push(:media_end) }
     if blocker.scope is :doubtful(_) {
       @document.note_end_tag(blocker.start, Extent { start, end: @at })
     }

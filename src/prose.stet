@@ -4,7 +4,7 @@ part proofs/prose
 import html
 import unicode
 import ./addresses
-import ./elements { Gap }
+import ./elements { Gap, Role }
 import ./markup { Document, Piece, Scope, Stretch }
 import ./xml_syntax
 
@@ -113,6 +113,9 @@ pub fn has_letter(source: Str, fragment: Fragment) -> Bool {
   false
 }
 
+// How many words came before a recording or a figure, and the gap that it leaves if it adds none.
+data Media { words_before: Size, gap: Gap }
+
 type Splitter {
   prose: Prose = Prose {},
   gap: Gap = :passage,  // the loosest since the last word
@@ -121,6 +124,7 @@ type Splitter {
   has_open_word: Bool = false,
   has_apostrophe: Bool = false,  // one that's part of the open word only if a letter follows
   last_break: Size = 0,          // where in the text the next address could begin
+  open_media: List<Media> = [],
 }
   // Fragments come in their words' order, so dropping the last words drops all of theirs.
   claim every fragment in @prose.fragments { fragment.word < @prose.words.size }
@@ -166,6 +170,9 @@ pub fn split(source: Str, document: Document) -> Prose {
         splitter.loosen(role.gap)
         splitter.line_breaks = 0
       }
+      :comment => splitter.line_breaks = 0
+      :media_start => splitter.start_media()
+      :media_end => splitter.end_media()
     }
   }
 
@@ -228,6 +235,16 @@ fn Splitter.add_stretch(edit self, source: Str, stretch: Stretch) {
 
     at += unit.size
   }
+}
+
+fn Splitter.start_media(edit self) {
+  @add_break(' ', Role.object.gap)
+  @open_media.push(Media { words_before: @prose.words.size, gap: @gap })
+}
+
+fn Splitter.end_media(edit self) {
+  media = @open_media.pop() else panic("it has had its start tag")
+  if @prose.words.size == media.words_before { @gap = media.gap }
 }
 
 fn Splitter.add_to_word(edit self, unit: Unit, at: Size, stretch: Stretch) {
