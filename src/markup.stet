@@ -455,7 +455,8 @@ fn find_blocker(name: Str, open: [Element]) -> Size {
 
 // A stray end tag in a pasted page, such as `</p>`, mustn't close an element around that page.
 fn Element.keeps_in(self, end_tag: Str) -> Bool {
-  @is_pasted and not @is_xml and @name != end_tag and elements.has_optional_end(end_tag)
+  if not @is_pasted or @is_xml or @name == end_tag { return false }
+  elements.has_optional_end(end_tag) or html.is_void(end_tag)
 }
 
 fn Reader.has_page_end_after(edit self, at: Size) -> Bool {

@@ -32,7 +32,8 @@ check wide
 { repeat 100000 'wha<b>ka</b>'; echo; } > one-word
 check one-word
 
-{ repeat 100000 '<html><body></p>te '; echo; } > pasted
+{ repeat 100000 '<html><body></p></hr>te '; echo; } > pasted
+timeout 20 "$PROGRAM" -m mi -e en pasted -o tagged -r list
 check pasted
 
 # Answers all of a file's doubts alike. None may be left, and a second run may change nothing.
