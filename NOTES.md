@@ -7,9 +7,9 @@
 - Should a recording with fallback words leave the sentence around it whole too? Today its `<source>`
   still cuts that sentence, even if the words already have a language and so need no tag. If those
   didn't count, tagging or answering them would change the excerpts of the doubts beside them.
-- Should `--headword` settle a headword that an earlier run has already tagged, or at least one that
-  it only guessed? Rules 1, 2 and 4 forbid that, so today the old tag stays, and a guess stays listed
-  until it's answered.
+- Where does a pasted page with no end tags stop? Today a `</p>` or `</td>` around it ends it, unless
+  some later page has end tags of its own. Then that tag is taken for a stray one, so that no editor's
+  tag is undone, and the words after it keep the pasted page's language.
 
 ## Rules that must always hold
 1. My wording, macrons and markup come out byte for byte. Tags are only added, except that an
@@ -116,4 +116,5 @@
   set off "hope", and `<b>hope</b>'s` doesn't. Nor is "hope's" the headword "hope".
 - What isn't a word elsewhere, such as code, an address or another script, isn't one beside a
   headword or in `--headword`. There, `<` and `&` are only punctuation.
+- `--headword` never changes a tag from an earlier run, and a guess stays listed until it's answered.
 - If a headword has several words and some have a language tag, the others are still Māori.

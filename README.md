@@ -188,7 +188,7 @@ Only tested:
 - On those articles, with generated answers: each answered word gets a sure span, an editor's markup
   is left alone, and every byte before and after an answered run's spans stays as it was.
 - On those articles, with headwords: just the letters that are set off become sure Māori.
-- A page that's pasted anywhere in those articles is read as if an element of its own held it.
+- A page that's pasted anywhere in the HTML ones is read as if an element of its own held it.
 - Anywhere in those articles, a comment on a line of its own cuts no sentence, and a recording or a
   figure with no words parts its neighbors as `<img>` does.
 - A page whose language is undecided gets the same spans and doubts as one with no language.
