@@ -1,40 +1,25 @@
 # Notes
 
-## Open questions
-- Should an empty article leave an old `--review` list alone? "An empty article never wipes a file",
-  but it's still accepted unless `--out` is at risk. Today its empty list replaces the old one, as any
-  list does. A list that has answers is never replaced.
-- Should a recording with fallback words leave the sentence around it whole too? Today its `<source>`
-  still cuts that sentence, even if the words already have a language and so need no tag. If those
-  didn't count, tagging or answering them would change the excerpts of the doubts beside them.
-- Where does a pasted page with no end tags stop? Today a `</p>` or `</td>` around it ends it, unless
-  some later page has end tags of its own. Then that tag is taken for a stray one, so that no editor's
-  tag is undone, and the words after it keep the pasted page's language.
-
 ## Rules that must always hold
-1. My wording, macrons and markup come out byte for byte. Tags are only added, except that an
-   answer rewrites the spans of its run.
+1. My wording, macrons and markup come out byte for byte, and no word moves to another line. Tags are
+   only added, except that an answer rewrites the spans of the run that it was given for. Every other
+   byte is as it would be without answers.
 2. Words that already have a language tag keep that language, unless it's a guess that's answered.
+   Not even a pasted page undoes an editor's tag.
 3. A new tag never crosses another tag, and never lands inside a tag, a reference, a comment or a
    script.
-4. Running the command on its own output adds nothing.
+4. Running the command on its own output changes nothing, with the same answers or with none.
 5. A spelling that both languages share, such as "take", follows the words around it, unless it's
    a headword that's set off.
-6. Every doubtful run is listed for a speaker, until someone settles it.
-7. A run that fails never leaves my article half written, and no run overwrites a sample.
+6. A headword that's set off, and has no language tag yet, is Māori and isn't doubtful. Every other
+   word has the language and the doubt that it would have without `--headword`.
+7. Every doubtful run is listed for a speaker, until someone settles it.
 8. A page whose language is undecided gets the same spans and doubts as that page with no language
    on its `<html>` or `<body>`.
-9. A run that's refused for an empty input or for Markdown changes no file.
-10. An answer changes only the tags of the run that it was given for. Every other byte is as it would
-    be without answers.
-11. Running again on the result, with the same answers, changes nothing.
-12. The answers file is never changed, and a new list never replaces a speaker's answers.
-13. A headword that's set off, and has no language tag yet, is Māori and isn't doubtful.
-14. A headword sways no other word. Each of those has the language and the doubt that it would have
-    without `--headword`.
-15. An empty article never wipes an `--out` file, however it arrives.
-16. Applying answers moves no word to another line.
-17. A pasted page never undoes an editor's tag.
+9. A run that fails never leaves my article half written. No run changes a sample or the answers
+   file, and a new list never replaces a speaker's answers.
+10. An empty article never wipes an `--out` file, however it arrives. A run that's refused for that,
+    for an empty standard input or for Markdown changes no file.
 
 ## Other rules
 - Articles are HTML, whole or as a fragment, or XHTML. Other XML, such as TEI, is refused if it has
@@ -71,7 +56,8 @@
   or a processing instruction.
 - An `<audio>`, `<video>`, `<picture>`, SVG or MathML with no words parts its neighbors just as `<img>`
   does, whatever it holds, and even with a prefix. A recording's fallback words are tagged. If it has
-  any, `<video>`, `<picture>`, `<source>` and `<track>` count as blocks.
+  any, even ones that already have a language, `<video>`, `<picture>`, `<source>` and `<track>` count
+  as blocks.
 - A word goes on through inline tags, as in `<b>whaka</b>papa`, but ends at `<del>`, `<q>`, `<sub>`,
   `<sup>` or a hyphen. A possessive such as "iwi's" takes its stem's language. An unknown reference
   isn't a word, if its name is one that XML allows, as in `&Māori;` or `&a:b;`, or has only ASCII
@@ -96,9 +82,9 @@
 - A page is XHTML if it has an XML declaration or `<html xmlns>`, and then needs every end tag. Its
   doctype, comments and scripts end where XML ends them, and `<ā>` in it is a tag. It's refused if
   it has anything inside an element that should be empty, such as `<br>` or `<source>`.
-- The list of doubts replaces the `--review` file, even when it's empty. That file can't have
-  answers, or be the output, the article or an exact copy of the article. If it's a new file that
-  turns out to be the output too, the run fails and leaves the list there.
+- The list of doubts replaces the `--review` file, even when the list or the article is empty. That
+  file can't have answers, or be the output, the article or an exact copy of the article. If it's a
+  new file that turns out to be the output too, the run fails and leaves the list there.
 - In an answers file, a line that keeps its `?` is unanswered, whatever stands before the `?`. Every
   line needs an excerpt with brackets, and a wrong line is refused even if it names another article.
   A byte order mark may begin any line, as in lists that were joined.
