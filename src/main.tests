@@ -104,6 +104,57 @@ fn run_on(page: Str) -> CommandResult {
   run_command("-m mi.txt -e en.txt", input: page)
 }
 
+test "a title, code, an address, an attribute and a script are left alone" with scenarios {
+  with_tool(() => {
+    page = "<title>te reo</title>\n"
+      + "<p>Read the story <code>te whare</code> of the old house: https://a.nz/te-reo</p>\n"
+      + "<p>Haere mai <a href=\"#\" title=\"the house\">ki te whare</a>.</p>\n"
+      + "<script>te <b> the</script>\n"
+    expect run_on(page) == CommandResult {
+      stdout: spelled_out(
+        "<title>te reo</title>\n"
+          + "<p>[en Read the story] <code>te whare</code> [en of the old house]: "
+          + "https://a.nz/te-reo</p>\n"
+          + "<p>[mi Haere mai] <a href=\"#\" title=\"the house\">[mi ki te whare]</a>.</p>\n"
+          + "<script>te <b> the</script>\n"
+      ),
+    }
+  })
+}
+
+test "a word is known however it's typed, across a tag, and as a possessive" with scenarios {
+  with_tool(() => {
+    typed = "Te take o te\u{304}nei hui, o t&#275;nei hui, o T&Emacr;NEI hui"
+    expect run_on("<p>{typed}.</p>\r\n<p><b>wha</b>re</p>\r\n<p>Read the whare's story.</p>\r\n")
+      == CommandResult {
+        stdout: spelled_out(
+          "<p>[mi {typed}].</p>\r\n<p><b>[mi wha]</b>[mi re]</p>\r\n"
+            + "<p>[en Read the] [mi whare's] [en story].</p>\r\n"
+        ),
+      }
+  })
+}
+
+test "an editor's language ends where an end tag was left out" with scenarios {
+  with_tool(() => {
+    page = "<dl><dt lang=\"mi\">the boat<dd>The old house<dt>Haere mai</dl>\n"
+      + "<p lang=\"fr\">te whare<ul><li>Kei te pai<li>Read the story</ul></p>\n"
+    expect run_on(page) == CommandResult {
+      stdout: spelled_out(
+        "<dl><dt lang=\"mi\">the boat<dd>[en The old house]<dt>[mi Haere mai]</dl>\n"
+          + "<p lang=\"fr\">te whare<ul><li>[mi Kei te pai]<li>[en Read the story]</ul></p>\n"
+      ),
+    }
+  })
+}
+
+test "tags that cross are refused with their line, and their column in characters" with scenarios {
+  with_tool(() => {
+    expect run_on("<p>Haere mai\ntēnei <b><i>whare</b></i></p>\n")
+      == refusal(1, "-:2:18: </b> comes while <i> is still open")
+  })
+}
+
 test "a page whose language is undecided is tagged, and its doubts are listed" with scenarios {
   with_tool(() => {
     expect run_on(`<html lang=""><body><p>They take the boat. He aha te take?</p></body></html>`)
@@ -188,6 +239,32 @@ test "a pasted page ends nothing around it, and the outer languages go on after 
   })
 }
 
+test "a pasted page with no end tags stops at the </p> around it" with scenarios {
+  with_tool(() => {
+    start = `<html lang="en"><body>`
+    pasted = `<html lang="fr"><body>Bonjour`
+    expect run_on("{start}<p>Haere mai {pasted}</p>\n<p>Read the story.</p></body></html>\n")
+      == CommandResult {
+        stdout: spelled_out(
+          "{start}<p>[mi Haere mai] {pasted}</p>\n<p>[en Read the story].</p></body></html>\n"
+        ),
+      }
+  })
+}
+
+test "a joined page takes the last one's place, and may have one pasted in it" with scenarios {
+  with_tool(() => {
+    start = "<html lang=\"fr\"><body><p>Bonjour</p></body></html>\n<html lang=\"\"><body>"
+    pasted = `<html lang="fr"><body>Bonjour</p> te whare</body></html>`
+    expect run_on("{start}<p>Haere mai {pasted} the old house</p></body></html>\n")
+      == CommandResult {
+        stdout: spelled_out(
+          "{start}<p>[mi Haere mai] {pasted} [en the old house]</p></body></html>\n"
+        ),
+      }
+  })
+}
+
 test "a line that holds a comment isn't empty, and one that's empty parts words" with scenarios {
   with_tool(() => {
     page = "<p>They\n<!-- check -->\ntake.</p>\n<p>Ko te\n  <!-- a -->\n  <?page 2?>\n  take.</p>\n"
@@ -222,6 +299,23 @@ test "a recording or a figure with no words parts its neighbors as <img> does" w
     expect run_on(`<p><audio src="a.mp3">Read the story</audio></p>`) == CommandResult {
       stdout: spelled_out(`<p><audio src="a.mp3">[en Read the story]</audio></p>`),
     }
+  })
+}
+
+test "a video with words cuts its sentence, and a formula with a prefix doesn't" with scenarios {
+  with_tool(() => {
+    formula = "<m:math><m:mi>x</m:mi></m:math>"
+    video = `<video><source src="a.mp4">`
+    expect run_on(
+      "<p>Ko te {formula} take.</p>\n<p>Ko te {video}Read the story</video> take.</p>\n"
+    )
+      == CommandResult {
+        stdout: spelled_out(
+          "<p>[mi Ko te] {formula} [mi? take].</p>\n"
+            + "<p>[mi Ko te] {video}[en Read the story]</video> [en? take].</p>\n"
+        ),
+        stderr: "-:1: Māori? Ko te [take]\n-:2: English? [take]\n",
+      }
   })
 }
 
@@ -283,6 +377,16 @@ test "an answer may give each word its own language" with scenarios {
         "<p>[mi Kua] [mi rite]. [en I] [en hope so].</p>\n"
           + "<p>[mi He] <b>[mi rite], [en a]</b> [en mate]</p>\n"
       ),
+    }
+  })
+}
+
+test "a guess that's split leaves a plain span only if its tag was wrapped" with scenarios {
+  with_tool(() => {
+    page = "<p><span lang=\"en\"\n  data-review=\"\">rite. I]</p>\n<p>[en? rite. I]</p>\n"
+    list = "take.html:2: Māori English! [rite. I]\ntake.html:3: Māori English! [rite. I]\n"
+    expect answer(spelled_out(page), list) == CommandResult {
+      stdout: spelled_out("<p><span\n>[mi rite]. [en I]]</p>\n<p>[mi rite]. [en I]</p>\n"),
     }
   })
 }
