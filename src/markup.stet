@@ -2,6 +2,11 @@
 //
 // Tags that cross, or are never closed, are refused. Browsers repair those in ways that move words
 // from one element to another, so we couldn't tell which words a language tag covers.
+//
+// There are two questions about XML. `Document.is_xhtml` is about the whole article, and stays true
+// after its `</html>`. Ask it what counts as markup, and how to write a new tag. `Element.is_xml`
+// is about one element's contents, and is also true in an HTML article's <svg> or <math>. Ask it
+// where an element ends.
 import html
 import html/scan
 import ./elements { Role }
@@ -36,8 +41,8 @@ pub data GuessSpan { start_tag: Extent, end_tag: Extent }
 
 pub data Document {
   pieces: List<Piece> = [],
-  page_tag: Text? = none,  // the page's default language as it's written, such as "en-NZ"
-  is_xhtml: Bool = false,
+  page_tag: Text? = none,      // the page's default language as it's written, such as "en-NZ"
+  is_xhtml: Bool = false,      // from its XML declaration on, or else from an <html> that's XML
   set_off: List<Extent> = [],  // each element that could set off a headword, in the order they end
   guess_spans: List<GuessSpan> = [],
   guessed_by: Map<Int, Size> = Map(),  // which of those gives a stretch's `parent` its language
@@ -107,10 +112,16 @@ type Reader {
 pub fn read(source: Str, with_guesses: Bool = false) -> Document {
   claim if succeeds { are_in_order(result.pieces) }
 
-  var reader = Reader { source, with_guesses }
-  reader.open[0].is_xml = xml_syntax.has_declaration(source)
+  is_declared = xml_syntax.has_declaration(source)
+  var reader = Reader {
+    source,
+    with_guesses,
+    open: [Element { is_xml: is_declared }],
+    document: Document { is_xhtml: is_declared },
+  }
+
   root = xml_syntax.prolog_end(source)
-  if reader.is_xml_page() or is_xhtml_tag_at(source, root) { reader.at = root }
+  if is_declared or is_xhtml_tag_at(source, root) { reader.at = root }
 
   while reader.at < source.size {
     match reader.markup_at(reader.at) {
@@ -144,10 +155,8 @@ fn Reader.innermost(self) -> read Element { @open[@open.size - 1] }
 
 fn Reader.is_outside_xml_root(self) -> Bool { @open.size == 1 and @innermost().is_xml }
 
-fn Reader.is_xml_page(self) -> Bool { @open[0].is_xml or @document.is_xhtml }
-
 fn Reader.markup_at(self, at: Size) -> scan.Markup {
-  if @is_xml_page() and @source[at] == '<' {
+  if @document.is_xhtml and @source[at] == '<' {
     if xml_syntax.is_name_at(@source, at + 1) { return :start_tag }
     if @source.get(at + 1) == '/' and xml_syntax.is_name_at(@source, at + 2) { return :end_tag }
   }
@@ -190,10 +199,11 @@ fn Reader.read_empty_end_tag(edit self) {
 }
 
 fn Reader.read_comment(edit self) {
-  is_xml = @innermost().is_xml or @is_xml_page()
-  is_shown = is_xml and Section.at_start_of(@source[@at..]) == :cdata
+  // XML's sections can stand in an HTML article's <svg>, and after an XHTML one's </html>.
+  has_sections = @innermost().is_xml or @document.is_xhtml
+  is_shown = has_sections and Section.at_start_of(@source[@at..]) == :cdata
   @document.pieces.push(if is_shown { :tag(:object) } else { :comment })
-  if not (is_xml and @skip_xml_section()) { @at = scan.comment(@source, @at).end }
+  if not (has_sections and @skip_xml_section()) { @at = scan.comment(@source, @at).end }
 }
 
 // Moves past a comment, CDATA or processing instruction. Returns false if none begins here.
@@ -404,7 +414,7 @@ fn Reader.read_end_tag(edit self) {
   name = @read_tag("</").name
 
   // XML would put whatever lies between <br> and </br> inside the element.
-  if html.is_void(name) and @is_xml_page() and not @follows_void(name, start) {
+  if html.is_void(name) and @document.is_xhtml and not @follows_void(name, start) {
     fail Malformed { at: start, fault: :not_empty(name) }
   }
 
