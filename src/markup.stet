@@ -11,6 +11,8 @@ import html
 import html/scan
 import ./elements { Role }
 import ./language { Language, is_undecided }
+import ./nesting { Element }
+import ./pages { Pages }
 import ./xml_syntax { Section }
 
 // What the existing tags say about some text.
@@ -82,29 +84,14 @@ pub fn Fault.message(self) -> Text {
   }
 }
 
-// An open element. The document itself is one too, with no name.
-type Element {
-  name: Text = "",
-  start: Int = -1,
-  scope: Scope = :untagged,
-  is_verbatim: Bool = false,
-  is_xml: Bool = false,          // whether XML's rules hold inside it, as in XHTML and <svg>
-  is_page: Bool = false,         // whether it's the page's own <html> or <body>
-  is_pasted: Bool = false,       // whether it's the outermost element of a pasted page
-  encloses_pages: Bool = false,  // in an <html>, whether a page that began here would be pasted
-}
-
-fn Element.needs_end_tag(self) -> Bool { @is_xml or not elements.has_optional_end(@name) }
-
 type Reader {
   source: Str,
+  pages: Pages,
   with_guesses: Bool = false,
   at: Size = 0,
   open: List<Element> = [Element {}],
   document: Document = Document {},
   last_void: (Text, Size)? = none,  // the last tag such as <br>, with no slash, and where it ended
-  has_page_ended: Bool = false,     // whether the latest page has had its </body> or </html>
-  last_page_end: Int? = none,       // what `last_inner_page_end` gives, once that's been needed
 }
   claim are_in_order(@document.pieces) and end_by(@document.pieces, @at)
 
@@ -115,6 +102,7 @@ pub fn read(source: Str, with_guesses: Bool = false) -> Document {
   is_declared = xml_syntax.has_declaration(source)
   var reader = Reader {
     source,
+    pages: Pages(source),
     with_guesses,
     open: [Element { is_xml: is_declared }],
     document: Document { is_xhtml: is_declared },
@@ -144,7 +132,7 @@ pub fn read(source: Str, with_guesses: Bool = false) -> Document {
 fn is_xhtml_tag_at(source: Str, at: Size) -> Bool {
   if not source[at..].starts_with("<") { return false }
 
-  var ahead = Reader { source, at }
+  var ahead = Reader { source, pages: Pages(source), at }
   tag = ahead.read_tag("<") catch _ { return false }
   declares_xhtml(tag)
 }
@@ -177,14 +165,15 @@ fn Reader.text_end(self) -> Size {
 
 fn Reader.read_text(edit self) {
   end = @text_end()
+  text = @source[@at..end]
 
-  // Words begin the body, even if the page never says so.
-  if @innermost().name is "html" | "head" and not @source[@at..end].is_blank() {
-    if @innermost().name == "head" and not @innermost().is_xml { _ = @open.pop() }
-    @open[@open.size - 1].encloses_pages = true
+  // Words end the head, even if the page never says so.
+  if @innermost().name == "head" and not @innermost().is_xml and not text.is_blank() {
+    _ = @open.pop()
   }
 
-  parent = @innermost()
+  parent = @open[@open.size - 1]
+  @pages.note_text(parent, text)
   if not parent.is_verbatim and not @is_outside_xml_root() {
     stretch = Stretch { start: @at, end, parent: parent.start, scope: parent.scope }
     @document.pieces.push(:text(stretch))
@@ -260,8 +249,8 @@ fn Reader.read_start_tag(edit self) {
     fail Malformed { at: start, fault: :not_xhtml(tag.name) }
   }
 
-  @close_implied(tag.name, start)
-  if elements.is_content(tag.name) { @open[@open.size - 1].encloses_pages = true }
+  if nesting.find_implied_end(tag.name, @open, @pages) is some(depth) { @close_from(depth, start) }
+  @pages.note_child(@open[@open.size - 1], tag.name)
 
   if declares_xhtml(tag) or (tag.name == "html" and @innermost().is_xml) {
     @document.is_xhtml = true
@@ -285,63 +274,28 @@ fn Reader.read_start_tag(edit self) {
   }
 
   is_verbatim = @innermost().is_verbatim or elements.is_verbatim(without_prefix(tag.name))
-  is_pasted = @begins_pasted_page(tag.name)
-  is_page = not is_pasted and can_be_page(tag.name, @open)
-  if is_page { @has_page_ended = false }
-  scope = @scope_inside(tag, is_page)
+  standing = @pages.note_start(tag.name, start, @open)
+  scope = @scope_inside(tag, is_own_page: standing == :own)
   if @with_guesses and scope is :doubtful(_) { @note_guess(tag, start) }
-  @open.push(Element {
-    name: tag.name,
-    start,
-    scope,
-    is_verbatim,
-    is_xml,
-    is_page,
-    is_pasted,
-    encloses_pages: is_pasted,
-  })
-
+  @open.push(Element { name: tag.name, start, scope, is_verbatim, is_xml, standing })
   if elements.holds_raw_text(tag.name) { @skip_raw_text(tag.name) }
 }
 
 // A namespace may be given by a prefix, as in `<m:math>` or `<svg:style>`.
 fn without_prefix(name: Str) -> Str { name.cut(':').1 else name }
 
-// Whether an element is where the page's own <html> or <body> would be.
-fn can_be_page(name: Str, ancestors: [Element]) -> Bool {
-  name is "html" | "body"
-    and ancestors.all(element => element.name is "" | "html" and not element.is_pasted)
-}
-
-// Whether a start tag here begins a page in the middle of another's body.
-fn Reader.begins_pasted_page(self, name: Str) -> Bool {
-  if name is not "html" | "body" { return false }
-
-  is_joined =
-    @has_page_ended and not @open[1..].any(element => element.needs_end_tag() or element.is_pasted)
-  if is_joined { return false }
-
-  parent = @open.last_where(element => element.name != "head")
-    else panic("the document itself is always open")
-  match parent.name[..] {
-    "" => false
-    "html" => name == "html" and parent.encloses_pages
-    else => true
-  }
-}
-
 fn written_language(tag: html.Tag) -> Str? { tag.get("xml:lang") else tag.get("lang") }
 
 // Returns the scope that a start tag opens, and notes the page's default language.
-fn Reader.scope_inside(edit self, tag: html.Tag, is_page: Bool) -> Scope {
+fn Reader.scope_inside(edit self, tag: html.Tag, is_own_page: Bool) -> Scope {
   written = written_language(tag) else return @innermost().scope
   language = Language.of_tag(written)
-  if is_page and language is not none {
+  if is_own_page and language is not none {
     @document.page_tag = written.trim()
     return :untagged
   }
 
-  if is_page and is_undecided(written) {
+  if is_own_page and is_undecided(written) {
     @document.page_tag = none
     return :untagged
   }
@@ -375,29 +329,6 @@ fn Document.note_end_tag(edit self, element_start: Int, end_tag: Extent) {
   if span.start_tag.start == element_start { span.end_tag = end_tag }
 }
 
-// Closes the elements whose end tags were left out before the start tag `next`.
-fn Reader.close_implied(edit self, next: Str, end: Size) {
-  // All that a pasted page can end is its own head, if it has no <html>.
-  is_pasted = @begins_pasted_page(next)
-  found = @find_implied_end(
-    name => elements.is_ended_by(name, next) and (name == "head" or not is_pasted)
-  )
-  if found is some(depth) { @close_from(depth, end) }
-}
-
-// Returns the depth of the outermost element that `ends` picks, among the innermost ones that need
-// no end tag. It looks no further out than a pasted page.
-fn Reader.find_implied_end(self, ends: fn(Str) -> Bool) -> Int? {
-  var found: Int? = none
-  for depth, element in reverse @open {
-    if element.needs_end_tag() { break }
-    if ends(element.name) { found = depth }
-    if element.is_pasted { break }
-  }
-
-  found
-}
-
 // Closes the element at `depth` and those inside it, whose contents stop at `end`.
 fn Reader.close_from(edit self, depth: Size, end: Size) {
   for element in reverse @open[depth..] {
@@ -412,20 +343,13 @@ fn Reader.close_from(edit self, depth: Size, end: Size) {
 fn Reader.read_end_tag(edit self) {
   start = @at
   name = @read_tag("</").name
-
-  // XML would put whatever lies between <br> and </br> inside the element.
-  if html.is_void(name) and @document.is_xhtml and not @follows_void(name, start) {
-    fail Malformed { at: start, fault: :not_empty(name) }
-  }
-
   @document.pieces.push(:tag(elements.role(name)))
-
-  // A pasted page that has no end tags of its own ends with the element around it.
-  var depth = find_blocker(name, @open)
-  if @open[depth].keeps_in(name) and not @has_page_end_after(start) {
-    depth = find_blocker(name, @open[..depth])
+  if html.is_void(name) {
+    @pass_void_end_tag(name, start)
+    return
   }
 
+  depth = nesting.find_blocker(name, start, @open, edit @pages)
   blocker = @open[depth]
   if blocker.name == name {
     if elements.is_media(without_prefix(name)) { @document.pieces.push(:media_end) }
@@ -433,16 +357,9 @@ fn Reader.read_end_tag(edit self) {
       @document.note_end_tag(blocker.start, Extent { start, end: @at })
     }
 
-    // A browser puts what follows </body> or </html> in the elements that were open before it.
-    if blocker.is_xml or not blocker.is_page {
-      @close_from(depth, start)
-
-      // A page that comes after this </body> is joined to its page, and not pasted into it.
-      if name == "body" { @open[depth - 1].encloses_pages = false }
-    } else {
-      @has_page_ended = true
-    }
-  } else if is_harmless_stray(name, blocker) {
+    @pages.note_end(blocker, parent: @open[depth - 1])
+    if not blocker.outlasts_end_tag() { @close_from(depth, start) }
+  } else if nesting.is_harmless_stray(name, blocker) {
     @document.pieces.push(:fence)
   } else if @open.any(element => element.name == name) {
     fail Malformed { at: start, fault: :crossed(name, blocker.name) }
@@ -451,47 +368,16 @@ fn Reader.read_end_tag(edit self) {
   }
 }
 
-// Returns the depth of the element that an end tag closes, or of the one that's in its way. Only
-// the end of a block can stand for end tags that were left out inside it.
-fn find_blocker(name: Str, open: [Element]) -> Size {
-  is_block = elements.role(name) == :block
-  open.find_last_where(
-    element => element.name == name
-      or not is_block
-      or element.needs_end_tag()
-      or element.keeps_in(name)
-  ) else panic("the document itself is always open")
-}
+// A tag such as </br> closes nothing. But XML would put whatever lies between <br> and </br> inside
+// the element.
+fn Reader.pass_void_end_tag(edit self, name: Str, start: Size) {
+  if @document.is_xhtml and not @follows_void(name, start) {
+    fail Malformed { at: start, fault: :not_empty(name) }
+  }
 
-// A stray end tag in a pasted page, such as `</p>`, mustn't close an element around that page.
-fn Element.keeps_in(self, end_tag: Str) -> Bool {
-  if not @is_pasted or @is_xml or @name == end_tag { return false }
-  elements.has_optional_end(end_tag) or html.is_void(end_tag)
-}
-
-fn Reader.has_page_end_after(edit self, at: Size) -> Bool {
-  last = @last_page_end else last_inner_page_end(@source)
-  @last_page_end = last
-  last > at
-}
-
-// Returns where the last `</body>` or `</html>` is, apart from those that end the article, or -1.
-fn last_inner_page_end(source: Str) -> Int {
-  lowercase = source.lower_ascii()
-  inner = lowercase.trim_end().trim_suffix("</html>").trim_end().trim_suffix("</body>")
-  max(find_last_text(inner, "</body"), find_last_text(inner, "</html"))
-}
-
-fn find_last_text(text: Str, part: Str) -> Int {
-  if text.cut_last_text(part) is (before, some(_)) { before.size } else { -1 }
+  @document.pieces.push(:fence)
 }
 
 fn Reader.follows_void(self, name: Str, at: Size) -> Bool {
   @last_void is some((void, end)) and void == name and @source[end..at].is_blank()
-}
-
-// Whether an end tag that matches nothing can be passed over, as in `<p><ul>…</ul></p>` or `</br>`.
-fn is_harmless_stray(name: Str, inside: Element) -> Bool {
-  if html.is_void(name) { return true }
-  not inside.is_xml and elements.has_optional_end(name) and elements.role(inside.name) == :block
 }

@@ -142,6 +142,12 @@ test "a pasted page with no end tags ends with the element around it" {
   }
 }
 
+test "an end tag leaves only one pasted page, and none if a page's end tag is still to come" {
+  expect outline("<p lang=mi>a<body lang=fr>b<body lang=en>c</p>d") == "mi:a|other:b|en:c|en:d"
+  later = each("<body></body>", "<!-- </html> -->")
+  expect outline("<p lang=mi>a<body lang=fr>b</p>c{later}d") == "mi:a|other:b|other:c|other:d"
+}
+
 test "a page that follows another's </body> or </html> is joined to it, and not pasted" {
   pasted = each("", "<html lang=fr><body></body></html>")
   end = each("</body>", "</html>", "</body></html>")
