@@ -4,6 +4,8 @@ import io
 import printf
 import system
 import ./answers { Entry }
+import ./arguments { Options }
+import ./failure { Failure, unusable }
 import ./headwords { Headword }
 import ./language { Language }
 import ./marking
@@ -11,6 +13,7 @@ import ./markup { Malformed }
 import ./model { Lessons, Model }
 import ./position { Position }
 import ./prose
+import ./protection { has_nothing_to_lose }
 import ./review
 import ./settling { Settled }
 
@@ -18,40 +21,6 @@ import ./settling { Settled }
 claim never uses files except [files.read, io.save_or_print]
 claim never uses io.save_or_print except [write]
 claim never uses write except [run]
-
-// Adds language tags to an HTML article that mixes Māori and English.
-data Options {
-  article: cli.FileOrDash?,  // the article, or else standard input
-  maori: Samples,            // approved Māori writing to learn from
-  english: Samples,          // approved English writing to learn from
-  out: cli.File?,            // where to save the tagged article, which may be ARTICLE itself
-  review: cli.File?,         // where to list the doubtful runs, or else standard error
-  answers: cli.File?,        // a list of doubts in which a speaker has answered some with "!"
-  headwords: List<Text>,     // words that are Māori wherever they're set off, as in a heading
-}
-
-type Samples = List<cli.File> where it.size > 0, "at least one sample is needed"
-
-Options is cli.Cli {
-  article as "ARTICLE",
-  maori as "-m --maori FILE",
-  english as "-e --english FILE",
-  out as "-o --out FILE",
-  review as "-r --review FILE",
-  answers as "-a --answers FILE",
-  headwords as "-w --headword TEXT"
-}
-
-table Trouble | exit_code: u8 {
-  bad_text    | 1
-  bad_option  | 2
-  bad_files   | 2
-  not_written | 3
-}
-
-data Failure { trouble: Trouble, message: Text }
-
-fn unusable(error: io.Error) -> Failure { Failure { trouble: :bad_files, message: "{error}" } }
 
 fn read_headwords(texts: [Text]) -> List<Headword> {
   claim fails == any text in texts { Headword.of(text) is none }
@@ -117,85 +86,6 @@ fn train(options: Options) -> Model {
   }
 }
 
-fn clash(file: cli.File, description: Str) -> Failure {
-  Failure { trouble: :bad_files, message: "{file.text()} is {description}" }
-}
-
-fn refuse_overwrites(options: Options) {
-  claim if succeeds {
-    every sample in options.maori + options.english {
-      if options.out is some(out) { io.is_same_file(out.path(), sample.path()) returned false }
-    }
-  }
-
-  claim if succeeds {
-    every sample in options.maori + options.english {
-      if options.review is some(list) { io.is_same_file(list.path(), sample.path()) returned false }
-    }
-  }
-
-  for sample in options.maori + options.english {
-    refuse_same(options.out, sample.path(), "one of the samples")
-    refuse_same(options.review, sample.path(), "one of the samples")
-  }
-
-  if options.article?.path() is some(article) {
-    refuse_same(options.review, article, "the article")
-  }
-}
-
-fn refuse_overwriting_answers(options: Options) {
-  file = options.answers else return
-  refuse_same(options.out, file.path(), "the answers file")
-  refuse_same(options.review, file.path(), "the answers file")
-  if options.out is none and saved_size(file) is not none {
-    refuse_same(file, "/dev/stdout", "the answers file, and also the output")
-  }
-}
-
-fn refuse_same(target: cli.File?, other: Path, description: Str) {
-  file = target else return
-  is_same = io.is_same_file(file.path(), other) catch e { fail unusable(e) }
-  if is_same { fail clash(file, description) }
-}
-
-// It's none for a terminal or a pipe, where a write replaces nothing.
-fn saved_size(file: cli.File) -> Int? {
-  stat = try (io.stat(file.path()) catch e { fail unusable(e) })
-  if stat.kind == :file { stat.size } else { none }
-}
-
-// An article that comes by standard input has no name, so it's known by its contents.
-fn refuse_if_article(list: cli.File, source: Str) {
-  if source.is_empty() or saved_size(list) != source.size { return }
-
-  contents = io.read(list.path()) catch e { fail unusable(e) }
-  if contents == source.bytes { fail clash(list, "the article") }
-}
-
-fn refuse_if_output(list: cli.File, out: cli.File?) {
-  output: Path = out?.path() else "/dev/stdout"
-  if saved_size(list) is not none { refuse_same(list, output, "also the output") }
-}
-
-fn refuse_if_answered(list: cli.File, names: [Text]) {
-  claim after io.read(_) returned contents { fails == answers.has_any(contents, names) }
-
-  if saved_size(list) is none | some(0) { return }
-
-  contents = io.read(list.path()) catch e { fail unusable(e) }
-  if answers.has_any(contents, names) {
-    fail clash(list, "a list with a speaker's answers, which a new list mustn't replace")
-  }
-}
-
-// Returns the names that a list may have for the article.
-fn article_names(options: Options) -> List<Text> {
-  var names: List<Text> = [options.article?.text() else "-"]
-  if options.out is some(out) { names.push(out.text()) }
-  names
-}
-
 // Returns the lines of the answers file that name the article.
 fn read_answers(options: Options) -> List<Entry> {
   file = options.answers else return []
@@ -203,7 +93,7 @@ fn read_answers(options: Options) -> List<Entry> {
     fail Failure { trouble: :bad_files, message: "the answers can't be read: {e}" }
   }
 
-  answers.read(contents, article_names(options)) catch e {
+  answers.read(contents, options.names_in_lists()) catch e {
     fail Failure { trouble: :bad_text, message: "{file.text()}:{e.number}: {e.mistake.message}" }
   }
 }
@@ -221,34 +111,6 @@ fn report_unused(file: cli.File, name: Str, entries: [Entry], settled: Settled) 
   if not report.is_empty() and Stderr.write(report) is not :done {
     fail Failure { trouble: :not_written, message: "the unused answers couldn't be shown" }
   }
-}
-
-spec fn has_nothing_to_lose(found: io.Stat?) -> Bool {
-  stat = found else return true
-  stat.kind != :file or stat.size == 0
-}
-
-// A command that fails earlier in a pipe sends nothing, and `--out` may be an article's only copy.
-fn refuse_empty_input(options: Options, bytes: [u8]) {
-  claim if bytes.size > 0 or options.out is none {
-    succeeds
-  } else if options.article?.path() is none {
-    fails
-  } else {
-    if any io.stat(_) returned found { has_nothing_to_lose(found) } { succeeds }
-  }
-
-  out = options.out else return
-  if not bytes.is_empty() { return }
-
-  var origin = "standard input"
-  if options.article is some(article) and article.path() is not none {
-    if saved_size(out) is none | some(0) { return }
-    origin = "{article.text()}"
-  }
-
-  message = "{origin} is empty, so nothing was saved to {out.text()}"
-  fail Failure { trouble: :bad_text, message }
 }
 
 fn write(path: Path?, text: Str) {
@@ -279,7 +141,7 @@ fn run(options: Options) {
 
   // Nothing is written until the list's file has been searched for answers.
   claim before write(_, _) {
-    if options.review is some(list) { refuse_if_answered(list, _) returned _ }
+    if options.review is some(list) { protection.protect_old_list(list, _) returned _ }
   }
 
   // Nothing is written until all of the answers have been read.
@@ -346,15 +208,16 @@ fn run(options: Options) {
     }
   }
 
-  name = options.article?.text() else "-"
+  name = options.article_name()
   named = read_headwords(options.headwords)
   refuse_markdown(name)
-  refuse_overwriting_answers(options)
-  refuse_overwrites(options)
+  protection.before_reading(options)
+
   entries = read_answers(options)
   model = train(options)
   bytes = read_article(options.article?.path())
-  refuse_empty_input(options, bytes)
+  protection.before_tagging(options, bytes)
+
   source = decode(bytes, name)
   marked = marking.mark(source, model, named) catch e { fail locate(e, name, source) }
   settled = settling.settle(marked, entries)
@@ -362,13 +225,9 @@ fn run(options: Options) {
 
   // The list is saved first, so that the article is unchanged if that fails.
   if options.review is some(list) {
-    refuse_if_article(list, source)
-    refuse_if_output(list, options.out)
-    refuse_if_answered(list, article_names(options))
+    protection.before_saving_list(list, options, source)
     write(list.path(), listing)
-
-    // Two names for a new file can't be compared until it exists.
-    refuse_if_output(list, options.out)
+    protection.after_saving_list(list, options)
   }
 
   write(options.out?.path(), settled.article.text)
