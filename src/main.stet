@@ -1,4 +1,6 @@
 // The langmarks command: reads the samples and an article, and writes the article with its tags.
+part proofs/main
+
 import cli
 import io
 import printf
@@ -123,21 +125,9 @@ fn write(path: Path?, text: Str) {
 }
 
 fn run(options: Options) {
-  // No file is written until it's known not to be one of the samples.
-  claim before write(path, _) {
-    if path is some(target) {
-      every sample in options.maori + options.english {
-        io.is_same_file(target, sample.path()) returned false
-      }
-    }
-  }
-
-  // Nor is one written until it's known not to be the answers file.
-  claim before write(path, _) {
-    if path is some(target) and options.answers is some(file) {
-      io.is_same_file(target, file.path()) returned false
-    }
-  }
+  // No file is written until it's known not to be a sample or the answers file.
+  claim before write(path, _) { is_no_sample(path, options) }
+  claim before write(path, _) { is_not_the_answers(path, options) }
 
   // Nothing is written until the list's file has been searched for answers.
   claim before write(_, _) {
@@ -152,28 +142,18 @@ fn run(options: Options) {
     fails and write never called and Stderr.write never called
   }
 
-  // With `--out`, nothing is written until standard input has given at least a byte.
+  // With `--out`, nothing is written until standard input has given at least a byte. Nor is it for
+  // any empty article, until the system has said that `--out` isn't a file with bytes in it.
   claim before write(_, _) {
-    if options.out is not none and options.article?.path() is none {
-      any read_article(_) returned bytes { bytes.size > 0 }
-    }
+    if options.out is not none and options.article?.path() is none { has_read_bytes() }
   }
 
-  // However an empty article arrives, nothing is written until the system has said that `--out`
-  // isn't a file with bytes in it.
   claim before write(_, _) {
-    if options.out is some(out) {
-      (any read_article(_) returned bytes { bytes.size > 0 })
-        or any io.stat(path) returned found { path == out.path() and has_nothing_to_lose(found) }
-    }
+    if options.out is some(out) { has_read_bytes() or is_expendable(out) }
   }
 
   // What's tagged is the article just as it was read.
-  claim before marking.mark(source, _, _) {
-    any read_article(path) returned bytes {
-      path == options.article?.path() and bytes == source.bytes
-    }
-  }
+  claim before marking.mark(source, _, _) { is_as_read(source, options) }
 
   // Its headwords are just those that were given, and nothing is written if one has no word.
   claim before marking.mark(_, _, named) { read_headwords(options.headwords) returned named }
@@ -185,28 +165,10 @@ fn run(options: Options) {
     options.answers is not none or settled.article == tagged
   }
 
-  // All that's written is the whole tagged article and its list, each where it was asked for.
-  claim before write(path, text) {
-    any settling.settle(_, _) returned settled {
-      (path == options.out?.path() and text == settled.article.text)
-        or (options.review is some(list)
-          and path == list.path()
-          and review.listing(_, settled.article.doubts) returned text)
-    }
-  }
-
-  // A run that succeeds has written the article, and has saved or shown its list.
-  claim if succeeds {
-    any settling.settle(_, _) returned settled {
-      write(options.out?.path(), settled.article.text) returned _
-        and any review.listing(_, doubts) returned listing {
-          doubts == settled.article.doubts and match options.review {
-            some(list) => write(list.path(), listing) returned _
-            none => doubts.is_empty() or Stderr.write(listing) returned :done
-          }
-        }
-    }
-  }
+  // All that's written is the whole tagged article and its list, each where it was asked for. A run
+  // that succeeds has written the article, and has saved or shown its list.
+  claim before write(path, text) { is_asked_for(path, text, options) }
+  claim if succeeds { has_delivered(options) }
 
   name = options.article_name()
   named = read_headwords(options.headwords)
