@@ -13,6 +13,32 @@ fn with_tool(scene: fn()) {
   scenarios.run(main, autostart: false, files: files, scene)
 }
 
+const short_maori = "He aha te take o tēnei hui? Ko te take nui, ko te reo. Kei te pai ahau. "
+  + "Haere mai ki te whare."
+
+const short_english =
+  "They take the boat to the island. Read the story of the old house. We take our time."
+
+// Runs the command with short samples. The page is both standard input and take.html, so `options`
+// choose which is read. Any answers are given as answers.txt, which mustn't change.
+fn run_on(
+  page: Str,
+  options: Str = "",
+  answered: Str? = none,
+  english: Str = short_english,
+) -> CommandResult {
+  write_file("mi.txt", short_maori)
+  write_file("en.txt", english)
+  write_file("take.html", page)
+  command = "-m mi.txt -e en.txt {options}"
+  list = answered else return run_command(command, input: page)
+
+  write_file("answers.txt", list)
+  result = run_command("{command} -a answers.txt", input: page)
+  expect read_file("answers.txt") == list
+  result
+}
+
 fn refusal(exit_code: Int, message: Str) -> CommandResult {
   CommandResult { exit_code, stderr: "langmarks: {message}\n" }
 }
@@ -89,19 +115,6 @@ test "every sample is learned from" with scenarios {
     expect run_command("-m mi -m more -e en", input: "zzz").stdout == `<span lang="mi">zzz</span>`
     expect run_command("-m mi -e en -e more", input: "zzz").stdout == `<span lang="en">zzz</span>`
   })
-}
-
-const short_maori = "He aha te take o tēnei hui? Ko te take nui, ko te reo. Kei te pai ahau. "
-  + "Haere mai ki te whare."
-
-const short_english =
-  "They take the boat to the island. Read the story of the old house. " + "We take our time."
-
-// Tags a page with the short samples.
-fn run_on(page: Str) -> CommandResult {
-  write_file("mi.txt", short_maori)
-  write_file("en.txt", short_english)
-  run_command("-m mi.txt -e en.txt", input: page)
 }
 
 test "a title, code, an address, an attribute and a script are left alone" with scenarios {
@@ -319,17 +332,6 @@ test "a video with words cuts its sentence, and a formula with a prefix doesn't"
   })
 }
 
-// Runs the command on take.html, with the short samples and answers.txt.
-fn answer(page: Str, list: Str, rest: Str = "take.html") -> CommandResult {
-  write_file("mi.txt", short_maori)
-  write_file("en.txt", short_english)
-  write_file("take.html", page)
-  write_file("answers.txt", list)
-  result = run_command("-m mi.txt -e en.txt -a answers.txt {rest}", input: page)
-  expect read_file("answers.txt") == list
-  result
-}
-
 test "answers settle an article, whether or not it has been tagged" with scenarios {
   with_tool(() => {
     page =
@@ -344,9 +346,9 @@ test "answers settle an article, whether or not it has been tagged" with scenari
       stderr: "take.html:4: English? [take]\n",
     }
 
-    expect answer(page, list) == expected
-    expect answer(run_on(page).stdout, list) == expected
-    expect answer(expected.stdout, list).stdout == expected.stdout
+    expect run_on(page, "take.html", answered: list) == expected
+    expect run_on(run_on(page).stdout, "take.html", answered: list) == expected
+    expect run_on(expected.stdout, "take.html", answered: list).stdout == expected.stdout
   })
 }
 
@@ -359,7 +361,7 @@ test "answers for standard input settle XHTML in the page's own code" with scena
       + `<b><span data-review='' xml:lang="mi" lang="mi">me</span> `
       + "{en}home</span></b>.</p>\n<h2>take</h2>\n</body></html>\n"
     list = "\u{feff}-:2: EN! They [take me] home  \r\n\r\n-:3: maori! [take]\r\n"
-    expect answer(page, list, "") == CommandResult {
+    expect run_on(page, answered: list) == CommandResult {
       stdout: "{start}\n<p>{en}They</span> {en}take</span> <b>{en}me</span> {en}home</span></b>.</p>\n"
         + `<h2><span lang="mi" xml:lang="mi">take</span></h2>`
         + "\n</body></html>\n",
@@ -372,7 +374,7 @@ test "an answer may give each word its own language" with scenarios {
     page = "<p>[mi Kua] [en? rite. I] [en hope so].</p>\n<p>[en? He <b>rite, a</b> mate]</p>\n"
     list = "take.html:1: Māori English! Kua [rite. I] hope so\n"
       + "take.html:2: mi mi en en! [He rite, a mate]\n"
-    expect answer(spelled_out(page), list) == CommandResult {
+    expect run_on(spelled_out(page), "take.html", answered: list) == CommandResult {
       stdout: spelled_out(
         "<p>[mi Kua] [mi rite]. [en I] [en hope so].</p>\n"
           + "<p>[mi He] <b>[mi rite], [en a]</b> [en mate]</p>\n"
@@ -385,7 +387,7 @@ test "a guess that's split leaves a plain span only if its tag was wrapped" with
   with_tool(() => {
     page = "<p><span lang=\"en\"\n  data-review=\"\">rite. I]</p>\n<p>[en? rite. I]</p>\n"
     list = "take.html:2: Māori English! [rite. I]\ntake.html:3: Māori English! [rite. I]\n"
-    expect answer(spelled_out(page), list) == CommandResult {
+    expect run_on(spelled_out(page), "take.html", answered: list) == CommandResult {
       stdout: spelled_out("<p><span\n>[mi rite]. [en I]]</p>\n<p>[mi rite]. [en I]</p>\n"),
     }
   })
@@ -395,7 +397,11 @@ test "lines that look alike go in order, and another article's are passed over" 
   with_tool(() => {
     list = "other.html:1: Māori! [take]\ntake.html:1: English? [take]\n"
       + "take.html:1: Māori! [take]\ntake.html:1: English! [take]\n"
-    expect answer("<table><tr><td>take</td><td>take</td><td>take</td></tr></table>\n", list)
+    expect run_on(
+      "<table><tr><td>take</td><td>take</td><td>take</td></tr></table>\n",
+      "take.html",
+      answered: list,
+    )
       == CommandResult {
         stdout: spelled_out(
           "<table><tr><td>[en? take]</td><td>[mi take]</td><td>[en take]</td></tr></table>\n"
@@ -412,13 +418,14 @@ test "a list can be answered over two rounds, though a guess's tag was wrapped" 
     list =
       "take.html:2: Māori! [take]\ntake.html:4: English? [take]\ntake.html:5: English? [take]\n"
     in_place = "take.html -o take.html"
-    expect answer(page, list, in_place)
+    expect run_on(page, in_place, answered: list)
       == CommandResult { stderr: "take.html:4: English? [take]\ntake.html:5: English? [take]\n" }
 
     saved = read_file("take.html") else panic("it was saved")
-    expect answer(saved, list.replace("4: English?", "4: English!"), in_place) == CommandResult {
-      stderr: "answers.txt:1: unused answer: it fits no doubt\ntake.html:5: English? [take]\n",
-    }
+    expect run_on(saved, in_place, answered: list.replace("4: English?", "4: English!"))
+      == CommandResult {
+        stderr: "answers.txt:1: unused answer: it fits no doubt\ntake.html:5: English? [take]\n",
+      }
 
     expect read_file("take.html") == spelled_out(
       "<h1><span lang=\"mi\"\n>take]</h1>\n<p>[mi Haere mai]</p>\n"
@@ -434,7 +441,7 @@ test "each unused answer is reported, even with --review, and the others apply" 
     list = "take.html:1: Māori! [take]\ntake.html:2: Māori! [take]\ntake.html:3: Māori! [take]\n"
       + "take.html:4: mi mi en! [take me]\ntake.html:5: Māori! te [take]\n"
       + "take.html:7: Māori! [take]\n"
-    expect answer(spelled_out(page), list, "take.html -r list") == CommandResult {
+    expect run_on(spelled_out(page), "take.html -r list", answered: list) == CommandResult {
       stdout: spelled_out(
         "<h1>[mi take]</h1>\n<p>[en? take]</p><p>[en? take]</p>\n{kept}"
           + "<h2>[en? take]</h2>\n<h3>[en? take]</h3>\n"
@@ -454,16 +461,17 @@ test "each unused answer is reported, even with --review, and the others apply" 
 test "a line may name the article or the output, and it's said if none does" with scenarios {
   with_tool(() => {
     list = "take.html:1: mi! [take]\nout:2: en! [take]\n"
-    expect answer("<p>take\n<p>take", list, "take.html -o out") == CommandResult {}
+    expect run_on("<p>take\n<p>take", "take.html -o out", answered: list) == CommandResult {}
     expect read_file("out") == spelled_out("<p>[mi take]\n<p>[en take]")
 
-    expect answer("<p>take", list, "./take.html -r list") == CommandResult {
+    expect run_on("<p>take", "./take.html -r list", answered: list) == CommandResult {
       stdout: spelled_out("<p>[en? take]"),
       stderr: "answers.txt: no line names ./take.html, so none of its doubts was answered\n",
     }
 
-    expect answer("<p>take", "take.html:1: English? [take]", "take.html -r list").stderr == ""
-    expect answer(article, "") == CommandResult { stdout: tagged }
+    expect run_on("<p>take", "take.html -r list", answered: "take.html:1: English? [take]").stderr
+      == ""
+    expect run_on(article, "take.html", answered: "") == CommandResult { stdout: tagged }
   })
 }
 
@@ -471,7 +479,7 @@ test "answers that can't be read are refused, and nothing is written" with scena
   with_tool(() => {
     list = "take.html:1: Māori! [take]\ntake.html:2: Maroi! [take]\n"
     for rest in ["take.html", "take.html -o out -r list"] {
-      expect answer("<h1>take</h1>\n<h2>take</h2>\n", list, rest)
+      expect run_on("<h1>take</h1>\n<h2>take</h2>\n", rest, answered: list)
         == refusal(1, "answers.txt:2: expected Māori, Maori, mi, English or en before the !")
     }
 
@@ -485,7 +493,7 @@ test "the answers file is never written, even if it has no answer yet" with scen
   with_tool(() => {
     list = "take.html:1: English? [take]\n"
     for rest in ["-o ./answers.txt -r new", "-r ./answers.txt -o new"] {
-      expect answer("<h1>take</h1>", list, "take.html {rest}")
+      expect run_on("<h1>take</h1>", "take.html {rest}", answered: list)
         == refusal(2, "./answers.txt is the answers file")
     }
 
@@ -503,17 +511,13 @@ test "answers that were given as --review by mistake can still be used" with sce
   })
 }
 
-// Tags a page with samples in which "hope", "mate", "ate" and "more" are only English.
-fn run_named(options: Str, page: Str) -> CommandResult {
-  write_file("mi.txt", short_maori)
-  write_file("en.txt", "{short_english} We hope the old mate ate more.")
-  run_command("-m mi.txt -e en.txt {options}", input: page)
-}
+// A sample in which "hope", "mate", "ate" and "more" are English. No Māori one has them.
+const hopeful = "{short_english} We hope the old mate ate more."
 
 test "a headword that's set off is sure Māori, and elsewhere it's labeled as usual" with scenarios {
   with_tool(() => {
     page = "<h1>hope</h1>\n<p><b>hope</b> (noun) the waist. We hope the boat is old.</p>\n"
-    expect run_named("--headword hope", page) == CommandResult {
+    expect run_on(page, "--headword hope", english: hopeful) == CommandResult {
       stdout: spelled_out(
         "<h1>[mi hope]</h1>\n"
           + "<p><b>[mi hope]</b> ([en? noun]) [en the waist. We hope the boat is old].</p>\n"
@@ -522,7 +526,7 @@ test "a headword that's set off is sure Māori, and elsewhere it's labeled as us
     }
 
     story = "<h1>take</h1>\n<p>Read the story of <i>take</i> to the old mate.</p>\n<p>take</p>\n"
-    expect run_named("-w take", story) == CommandResult {
+    expect run_on(story, "-w take", english: hopeful) == CommandResult {
       stdout: spelled_out(
         "<h1>[mi take]</h1>\n"
           + "<p>[en Read the story of] <i>[mi take]</i> [en to the old mate].</p>\n"
@@ -537,7 +541,7 @@ test "a headword is set off whatever its case, punctuation, numbers and inner ta
   with_tool(() => {
     page = "<h2><a href=\"#\">Hope</a> (2)</h2>\n<dl><dt>HOPE<sup>3</sup></dt><dd>hope</dd></dl>\n"
       + "<p><strong>ho<u>pe</u>!</strong> <dfn>hope</dfn>, <em>“hope”</em></p>\n"
-    expect run_named("-w Hope", page) == CommandResult {
+    expect run_on(page, "-w Hope", english: hopeful) == CommandResult {
       stdout: spelled_out(
         "<h2><a href=\"#\">[mi Hope]</a> (2)</h2>\n"
           + "<dl><dt>[mi HOPE]<sup>3</sup></dt><dd>[en hope]</dd></dl>\n"
@@ -552,7 +556,7 @@ test "a headword that's never set off changes nothing" with scenarios {
   with_tool(() => {
     page = "<h2>Our hope</h2>\n<p>We <b>hope</b>ful, we <u>hope</u>, we <i>hope the</i> boat.</p>\n"
       + "<h3>mate</h3>\n"
-    expect run_named("-w hope -w māte -w pure", page) == CommandResult {
+    expect run_on(page, "-w hope -w māte -w pure", english: hopeful) == CommandResult {
       stdout: spelled_out(
         "<h2>[en Our hope]</h2>\n"
           + "<p>[en We <b>hope</b>ful, we <u>hope</u>, we <i>hope the</i> boat].</p>\n"
@@ -569,7 +573,7 @@ test "there may be several headwords, of several words, in XHTML" with scenarios
     mi = `<span lang="mi" xml:lang="mi">`
     page = "{start}\n<h1>mate ate</h1>\n<h2>ate mate</h2>\n"
       + "<p>The old <i>mate</i> ate. Read <i>more</i>.</p>\n</body></html>\n"
-    expect run_named("-w 'mate ate' -w more", page) == CommandResult {
+    expect run_on(page, "-w 'mate ate' -w more", english: hopeful) == CommandResult {
       stdout: "{start}\n<h1>{mi}mate ate</span></h1>\n<h2>{en}ate mate</span></h2>\n"
         + "<p>{en}The old <i>mate</i> ate. Read</span> <i>{mi}more</span></i>.</p>\n"
         + "</body></html>\n",
@@ -579,7 +583,7 @@ test "there may be several headwords, of several words, in XHTML" with scenarios
 
 test "a headword shares a span with sure Māori beside it" with scenarios {
   with_tool(() => {
-    expect run_named("-w hope", "<p>He aha te take? Ko te <i>hope</i> tēnei.</p>\n")
+    expect run_on("<p>He aha te take? Ko te <i>hope</i> tēnei.</p>\n", "-w hope", english: hopeful)
       == CommandResult {
         stdout: spelled_out("<p>[mi He aha te take? Ko te <i>hope</i> tēnei].</p>\n"),
       }
@@ -588,11 +592,12 @@ test "a headword shares a span with sure Māori beside it" with scenarios {
 
 test "answers fit the doubts that a headword leaves" with scenarios {
   with_tool(() => {
-    write_file("answers.txt", "-:1: Māori! [take]\n-:2: English! [take]\n")
-    expect run_named("-w take -a answers.txt", "<h1>take</h1>\n<p>take</p>\n") == CommandResult {
-      stdout: spelled_out("<h1>[mi take]</h1>\n<p>[en take]</p>\n"),
-      stderr: "answers.txt:1: unused answer: it fits no doubt\n",
-    }
+    list = "-:1: Māori! [take]\n-:2: English! [take]\n"
+    expect run_on("<h1>take</h1>\n<p>take</p>\n", "-w take", answered: list, english: hopeful)
+      == CommandResult {
+        stdout: spelled_out("<h1>[mi take]</h1>\n<p>[en take]</p>\n"),
+        stderr: "answers.txt:1: unused answer: it fits no doubt\n",
+      }
   })
 }
 
@@ -600,7 +605,7 @@ test "a headword with no word is refused, and nothing is written" with scenarios
   with_tool(() => {
     for rest in ["", " in -o in -r list"] {
       for text in ["(2)", "", " "] {
-        expect run_named("-w hope -w '{text}'{rest}", "<h1>hope</h1>\n")
+        expect run_on("<h1>hope</h1>\n", "-w hope -w '{text}'{rest}", english: hopeful)
           == refusal(2, "the headword \"{text}\" has no word")
       }
     }
