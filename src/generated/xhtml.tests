@@ -1,9 +1,9 @@
 // Builds well-formed XHTML from the markup on which XML and HTML differ. Each page is built along
 // with its answer, so no reader has to judge it.
 import html
-import ./helpers { model_of }
-import ./marking
-import ./markup
+import ../helpers { model_of }
+import ../marking
+import ../markup
 
 table Scrap   | source: Str {
   word        | "the "
@@ -78,7 +78,7 @@ fn Content.source(self, word: Str) -> Text {
   }
 }
 
-data Page {
+data XhtmlPage {
   has_declaration: Bool,
   before: List<Aside>,
   doctype: List<Declaration>?,
@@ -86,7 +86,7 @@ data Page {
   after: List<Aside>,
 }
 
-fn Page.source(self, word: Str) -> Text {
+fn XhtmlPage.source(self, word: Str) -> Text {
   var text = if @has_declaration { "<?xml version='1.0'?>\n" } else { "" }
   for aside in @before { text.add(aside.source() + "\n") }
   if @doctype is some(declarations) {
@@ -100,7 +100,7 @@ fn Page.source(self, word: Str) -> Text {
   text
 }
 
-test "well-formed XHTML is accepted, and just its untagged words are tagged" (page: Page) {
+test "well-formed XHTML is accepted, and just its untagged words are tagged" (page: XhtmlPage) {
   marked = marking.mark(page.source("whānau"), model_of("te whānau", "the family"))
   expect marked.text == page.source(`<span lang="mi" xml:lang="mi">whānau</span>`)
 }

@@ -1,4 +1,13 @@
-// Builds articles from generated steps, for generated.tests.
+// Builds articles from generated steps, and tags them, for the tests in this folder.
+import ../helpers { model_of }
+import ../marking { Marked }
+import ../model { Model }
+
+pub fn small_model() -> Model {
+  model_of("te whānau me te take", "the family will take the boat")
+}
+
+pub fn mark(source: Str) -> Marked { marking.mark(source, small_model()) }
 
 pub table Bit | source: Str {
   maori       | "whānau "
