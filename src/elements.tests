@@ -1,6 +1,6 @@
 // Tags an article around each element in turn. The names here come from the HTML standard and
 // NOTES.md, so that one that's dropped from a table is noticed.
-import ./helpers { bracketed, model_of, prose_of }
+import ./helpers { bracketed, in_brackets, model_of, prose_of }
 import ./markup { Malformed }
 
 fn marked(source: Str) -> Text {
@@ -65,7 +65,7 @@ test "no span holds a block, or an element that HTML doesn't define" {
 fn expect_inline(list: Str, gaps: [Gap]) {
   for name in names(list) {
     source = "te <{name}>whā</{name}>nau iwi"
-    expect marked(source) == "[mi {source}</span>".replace("</span>", "]")
+    expect marked(source) == "[mi {in_brackets(source)}]"
     expect prose_of(source).words[1..].map(word => word.gap) == gaps
   }
 }

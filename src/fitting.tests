@@ -1,15 +1,8 @@
-import ./helpers { prose_of, spelled_out }
+import ./helpers { prose_of, with_answers }
 
 fn fit_of(shown: Str, lines: [Str]) -> Fit {
-  source = spelled_out(shown)
-  entries = answers.read(lines.map(line => "a:{line}\n").join(""), ["a"])
-  article = prose_of(source)
-  fit(
-    entries,
-    review.find_doubts(source, article),
-    markup.read(source, with_guesses: true),
-    article,
-  )
+  (tagged, entries) = with_answers(shown, lines)
+  fit(entries, tagged.doubts, markup.read(tagged.text, with_guesses: true), prose_of(tagged.text))
 }
 
 // Returns the number of each answer that's used, and the position of its run's first word.

@@ -1,8 +1,10 @@
+import ./answers { Entry }
 import ./headwords { Headword }
-import ./marking
+import ./marking { Marked }
 import ./markup
 import ./model { Lessons, Model }
 import ./prose { Prose }
+import ./review
 
 pub const maori_sample: Str = embed "../samples/maori.txt"
 pub const english_sample: Str = embed "../samples/english.txt"
@@ -44,4 +46,12 @@ pub fn spelled_out(shown: Str) -> Text {
     .replace("[mi ", `<span lang="mi">`)
     .replace("[en ", `<span lang="en">`)
     .replace("]", "</span>")
+}
+
+// Returns an article that's already tagged, given in brackets, and the answers for it. Each line is
+// as in a list, but for the article's name.
+pub fn with_answers(shown: Str, lines: [Str]) -> (Marked, List<Entry>) {
+  text = spelled_out(shown)
+  entries = answers.read(lines.map(line => "a:{line}\n").join(""), ["a"])
+  (Marked { text, doubts: review.find_doubts(text, prose_of(text)) }, entries)
 }

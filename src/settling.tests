@@ -1,10 +1,9 @@
-import ./helpers { in_brackets, prose_of, spelled_out }
+import ./helpers { in_brackets, with_answers }
 
 // Settles an article that's already tagged, and checks that a second run changes nothing.
 fn settle_with(shown: Str, lines: [Str]) -> Settled {
-  text = spelled_out(shown)
-  entries = answers.read(lines.map(line => "a:{line}\n").join(""), ["a"])
-  once = settle(Marked { text, doubts: review.find_doubts(text, prose_of(text)) }, entries)
+  (tagged, entries) = with_answers(shown, lines)
+  once = settle(tagged, entries)
   expect settle(once.article, entries).article == once.article
   once
 }
