@@ -1,4 +1,4 @@
-// Settles each word's language from its own evidence and its neighbors'.
+// Decides each word's language from its own evidence and its neighbors'.
 //
 // A labeling costs the lean of each word that it overrules, plus the tie between any two neighbors
 // that it gives different languages. We choose the cheapest. A word's margin is how much more the
@@ -81,7 +81,7 @@ pub fn label(article: Prose, model: Model) -> List<Verdict> {
     previous = spelling
   }
 
-  settle(clues)
+  judge_all(clues)
 }
 
 spec fn is_shared(word: Word, article: Prose, model: Model) -> Bool {
@@ -102,7 +102,7 @@ spec fn ties_around(clues: [Clue], at: Int) -> Int {
   (clues.get(at)?.tie else 0) + (clues.get(at + 1)?.tie else 0)
 }
 
-fn settle(clues: [Clue]) -> List<Verdict> {
+fn judge_all(clues: [Clue]) -> List<Verdict> {
   claim result.size == clues.size
 
   // A shared spelling, with only spaces between it and two words of one language, gets that

@@ -90,7 +90,7 @@ test "the labels and doubts match a search of every labeling" (words: FewWords) 
   })
 
   costs = List.filled_by(1 << clues.size, labeling => cost_of(clues, labeling))
-  verdicts = settle(clues)
+  verdicts = judge_all(clues)
   var chosen = 0
   for at, verdict in verdicts {
     if verdict.language == :maori { chosen += 1 << at }
