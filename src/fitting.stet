@@ -2,7 +2,7 @@
 import ./answers { Entry }
 import ./language { Language }
 import ./markup { Document }
-import ./prose { Prose }
+import ./prose { Prose, WordRange }
 import ./review { Doubt, Run }
 
 // An answer that can be used. It has one language, or one for each of the run's words.
@@ -57,7 +57,7 @@ pub fn fit(entries: [Entry], doubts: [Doubt], document: Document, article: Prose
 
     match pairings[at] {
       :unpaired(reason) => found.unused.push(Unused { number, reason })
-      :doubt(doubt) => match obstacle(runs[doubt], languages, document, article) {
+      :doubt(doubt) => match obstacle(runs[doubt].words, languages, document, article) {
         some(reason) => found.unused.push(Unused { number, reason })
         none => found.decisions.push(Decision { number, run: runs[doubt], languages })
       }
@@ -119,22 +119,22 @@ fn pair_up(entries: [Entry], doubts: [Doubt]) -> List<Pairing> {
   pairings
 }
 
-fn obstacle(run: Run, languages: [Language], document: Document, article: Prose) -> Reason? {
-  words = run.last - run.first + 1
+fn obstacle(run: WordRange, languages: [Language], document: Document, article: Prose) -> Reason? {
+  words = run.size()
   if languages.size > 1 and languages.size != words { return :wrong_count(languages.size, words) }
   if not has_own_spans(run, document, article) { return :editors_markup }
   none
 }
 
 // Whether every part of the run is doubtful through a guess span that holds no other word.
-fn has_own_spans(run: Run, document: Document, article: Prose) -> Bool {
+fn has_own_spans(run: WordRange, document: Document, article: Prose) -> Bool {
   from = article.fragments.partition_point(fragment => fragment.word < run.first)
   to = article.fragments.partition_point(fragment => fragment.word <= run.last)
   article.fragments[from..to].all(fragment => {
     at = document.guessed_by.get(fragment.parent) else return false
     span = document.guess_spans[at]
-    (first, last) = article.words_between(span.start_tag.end, span.end_tag.start)
+    words = article.words_between(span.start_tag.end, span.end_tag.start)
       else panic("the span holds this fragment")
-    run.first <= first and last <= run.last
+    run.holds(words)
   })
 }

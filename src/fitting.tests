@@ -7,7 +7,7 @@ fn fit_of(shown: Str, lines: [Str]) -> Fit {
 
 // Returns the number of each answer that's used, and the position of its run's first word.
 fn used(shown: Str, lines: [Str]) -> List<(Int, Int)> {
-  fit_of(shown, lines).decisions.map(decision => (decision.number, Int(decision.run.first)))
+  fit_of(shown, lines).decisions.map(decision => (decision.number, Int(decision.run.words.first)))
 }
 
 fn reasons(shown: Str, lines: [Str]) -> List<Reason> {

@@ -1,7 +1,7 @@
 // Finds where an article sets off the headwords that its editor has named.
 import ./context { Verdict }
 import ./markup { Document, Extent }
-import ./prose { Fragment, Prose }
+import ./prose { Fragment, Prose, WordRange }
 
 pub type Headword { spellings: List<Text> }
 
@@ -9,22 +9,19 @@ pub type Headword { spellings: List<Text> }
 pub fn Headword.of(text: Str) -> Headword? {
   plain = prose.split_plain(text)
   if plain.words.is_empty() { return none }
-  Headword { spellings: spellings_at(Place { first: 0, end: plain.words.size }, plain) }
+  Headword { spellings: spellings_at(WordRange { first: 0, last: plain.words.size - 1 }, plain) }
 }
 
-// The words in `first..end`.
-pub data Place { first: Size, end: Size }
-
 // An apostrophe is only left at a spelling's edge by a number, as in "‘hope’2".
-fn spellings_at(place: Place, article: Prose) -> List<Text> {
-  article.words[place.first..place.end].map(
+fn spellings_at(place: WordRange, article: Prose) -> List<Text> {
+  article.words[place.first..place.last + 1].map(
     word => prose.spelling(article.written(word)).trim_chars("'")
   )
 }
 
-spec fn is_spelled(headwords: [Headword], place: Place, article: Prose) -> Bool {
-  place.first <= place.end <= article.words.size and any headword in headwords {
-    headword.spellings.size == place.end - place.first
+spec fn is_spelled(headwords: [Headword], place: WordRange, article: Prose) -> Bool {
+  place.first <= place.last + 1 <= article.words.size and any headword in headwords {
+    headword.spellings.size == place.last - place.first + 1
       and headword.spellings == spellings_at(place, article)
   }
 }
@@ -39,17 +36,22 @@ pub spec fn is_set_off(
 ) -> Bool {
   any element in document.set_off {
     words_in(element, lettered_fragments(source, article)) is some(place)
-      and place.first <= at < place.end
+      and place.first <= at <= place.last
       and is_spelled(headwords, place, article)
   }
 }
 
-pub spec fn is_in(at: Int, places: [Place]) -> Bool {
-  any place in places { place.first <= at < place.end }
+pub spec fn is_in(at: Int, places: [WordRange]) -> Bool {
+  any place in places { place.first <= at <= place.last }
 }
 
 // Returns each place where one of the headwords is set off.
-pub fn find(headwords: [Headword], source: Str, document: Document, article: Prose) -> List<Place> {
+pub fn find(
+  headwords: [Headword],
+  source: Str,
+  document: Document,
+  article: Prose,
+) -> List<WordRange> {
   claim every at in 0..article.words.size {
     is_in(at, result) == is_set_off(at, headwords, source, document, article)
   }
@@ -71,9 +73,8 @@ pub fn find(headwords: [Headword], source: Str, document: Document, article: Pro
 
   sizes = Set.of(headwords.map(headword => headword.spellings.size))
   wanted = Set.of(headwords.map(headword => headword.spellings))
-  found = places.filter(
-    place => sizes.has(place.end - place.first) and wanted.has(spellings_at(place, article))
-  )
+  found =
+    places.filter(place => sizes.has(place.size()) and wanted.has(spellings_at(place, article)))
   prove every place in found { places.has(place) and is_spelled(headwords, place, article) }
   prove every place in places {
     if is_spelled(headwords, place, article) { found.has(place) }
@@ -84,7 +85,7 @@ pub fn find(headwords: [Headword], source: Str, document: Document, article: Pro
 
 // Makes the words at `places` sure Māori. This comes after every word has been labeled, so that a
 // headword sways no other.
-pub fn overrule(take verdicts: List<Verdict>, places: [Place]) -> List<Verdict> {
+pub fn overrule(take verdicts: List<Verdict>, places: [WordRange]) -> List<Verdict> {
   claim result.size == (old verdicts).size
   claim every at, verdict in result {
     if is_in(at, places) {
@@ -95,7 +96,7 @@ pub fn overrule(take verdicts: List<Verdict>, places: [Place]) -> List<Verdict> 
   }
 
   for place in places {
-    for at in place.first..place.end {
+    for at in place.first..=place.last {
       verdicts[at] = Verdict { language: :maori, is_doubtful: false }
     }
   }
@@ -110,13 +111,7 @@ fn lettered_fragments(source: Str, article: Prose) -> List<Fragment> {
 
 // Returns the words that an element holds. It's none if it holds no word, or if one of them has a
 // letter outside it.
-fn words_in(element: Extent, lettered: [Fragment]) -> Place? {
-  from = lettered.partition_point(fragment => fragment.start < element.start)
-  to = lettered.partition_point(fragment => fragment.start < element.end)
-  if from >= to { return none }
-
-  first = lettered[from].word
-  last = lettered[to - 1].word
-  if lettered.get(from - 1)?.word == first or lettered.get(to)?.word == last { return none }
-  Place { first, end: last + 1 }
+fn words_in(element: Extent, lettered: [Fragment]) -> WordRange? {
+  held = try prose.held_between(lettered, element.start, element.end)
+  if held.is_whole { held.words } else { none }
 }

@@ -5,7 +5,7 @@ fn found(source: Str, texts: [Str]) -> List<Text> {
   document = markup.read(source)
   article = prose.split(source, document)
   find(headwords_of(texts), source, document, article).map(
-    place => article.words[place.first..place.end].map(word => article.written(word)).join(" ")
+    place => article.words[place.first..place.last + 1].map(word => article.written(word)).join(" ")
   )
 }
 

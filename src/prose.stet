@@ -23,11 +23,32 @@ pub data Prose {
 
 pub fn Prose.written(self, word: Word) -> Str { @text[word.start..word.end] }
 
-// Returns the first and last words that have a letter in the source from `start` to `end`.
-pub fn Prose.words_between(self, start: Size, end: Size) -> (Size, Size)? {
-  from = @fragments.partition_point(fragment => fragment.start < start)
-  to = @fragments.partition_point(fragment => fragment.start < end)
-  if from < to { (@fragments[from].word, @fragments[to - 1].word) } else { none }
+// The words from `first` to `last`, inclusive.
+pub data WordRange { first: Size, last: Size }
+
+pub fn WordRange.size(self) -> Int { @last - @first + 1 }
+
+pub fn WordRange.holds(self, other: WordRange) -> Bool {
+  @first <= other.first and other.last <= @last
+}
+
+// `is_whole` says that none of the words has a fragment outside the part that holds them.
+pub data Held { words: WordRange, is_whole: Bool }
+
+// Returns the words that have one of the fragments in the source from `start` to `end`.
+pub fn held_between(fragments: [Fragment], start: Size, end: Size) -> Held? {
+  from = fragments.partition_point(fragment => fragment.start < start)
+  to = fragments.partition_point(fragment => fragment.start < end)
+  if from >= to { return none }
+
+  first = fragments[from].word
+  last = fragments[to - 1].word
+  is_whole = fragments.get(from - 1)?.word != first and fragments.get(to)?.word != last
+  Held { words: WordRange { first, last }, is_whole }
+}
+
+pub fn Prose.words_between(self, start: Size, end: Size) -> WordRange? {
+  held_between(@fragments, start, end)?.words
 }
 
 // Returns the form in which words are compared. It ignores case, digits, soft hyphens and how a

@@ -88,6 +88,16 @@ test "a word goes on through inline tags, but not past the end of its language" 
   expect words_of("<i lang=mi>iwi</i>s") == "iwi|s"
 }
 
+test "a part of the source holds each word that has a fragment there, whole or not" {
+  fragments = prose_of("a <b>b c</b>d").fragments
+  expect held_between(fragments, 0, 7)
+    == Held { words: WordRange { first: 0, last: 1 }, is_whole: true }
+  expect held_between(fragments, 2, 12)
+    == Held { words: WordRange { first: 1, last: 2 }, is_whole: false }
+  expect held_between(fragments, 12, 13)?.is_whole == false
+  expect held_between(fragments, 1, 5) is none
+}
+
 test "each word knows the loosest gap before it" {
   expect gaps_of("a b-c, d. e <i>f</i> g")
     == [:passage, :space, :space, :pause, :shift, :shift, :shift]

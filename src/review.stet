@@ -3,7 +3,7 @@
 import printf
 import ./language { Language }
 import ./position { Position }
-import ./prose { Prose, Word }
+import ./prose { Prose, Word, WordRange }
 
 // How many words are shown on each side of a run.
 const context_words = 5
@@ -11,8 +11,8 @@ const context_words = 5
 // `excerpt` has the run in brackets, among its neighbors.
 pub data Doubt { line: Int, guess: Language?, excerpt: Text }
 
-// The words from `first` to `last`, inclusive.
-pub data Run { first: Size, last: Size, guess: Language? }
+// Doubtful words that come together, and have the same guess.
+pub data Run { words: WordRange, guess: Language? }
 
 spec fn lists(doubt: Doubt, run: Run, article: Prose) -> Bool {
   doubt.guess == run.guess and shows(doubt.excerpt.bytes, run, article)
@@ -20,8 +20,8 @@ spec fn lists(doubt: Doubt, run: Run, article: Prose) -> Bool {
 
 // The excerpt has all of the run's words, in brackets.
 spec fn shows(excerpt: [u8], run: Run, article: Prose) -> Bool {
-  first = article.words.get(run.first) else return false
-  last = article.words.get(run.last) else return false
+  first = article.words.get(run.words.first) else return false
+  last = article.words.get(run.words.last) else return false
   first.start <= last.end <= article.text.size
     and excerpt.contains("[".bytes + article.text.bytes[first.start..last.end] + "]".bytes)
 }
@@ -34,7 +34,7 @@ pub fn find_doubts(source: Str, article: Prose) -> List<Doubt> {
   runs = doubtful_runs(article.words)
   var doubts = List<Doubt>(), position = Position.start(), fragment = 0
   for run in runs {
-    while article.fragments[fragment].word < run.first { fragment += 1 }
+    while article.fragments[fragment].word < run.words.first { fragment += 1 }
     position = position.advanced_to(source, article.fragments[fragment].start)
     doubts.push(Doubt { line: position.line, guess: run.guess, excerpt: excerpt(article, run) })
   }
@@ -43,12 +43,12 @@ pub fn find_doubts(source: Str, article: Prose) -> List<Doubt> {
 }
 
 spec fn is_guessed(run: Run, words: [Word]) -> Bool {
-  run.first <= run.last < words.size
-    and every at in run.first..run.last + 1 { words[at].scope == :doubtful(run.guess) }
+  run.words.first <= run.words.last < words.size
+    and every at in run.words.first..run.words.last + 1 { words[at].scope == :doubtful(run.guess) }
 }
 
 spec fn is_in_run(at: Int, runs: [Run]) -> Bool {
-  any run in runs { run.first <= at <= run.last }
+  any run in runs { run.words.first <= at <= run.words.last }
 }
 
 pub fn doubtful_runs(words: [Word]) -> List<Run> {
@@ -58,7 +58,7 @@ pub fn doubtful_runs(words: [Word]) -> List<Run> {
   }
 
   claim every run in result { is_guessed(run, words) }
-  claim every at in 1..result.size { result[at - 1].last < result[at].first }
+  claim every at in 1..result.size { result[at - 1].words.last < result[at].words.first }
 
   var runs = List<Run>(), first = 0
   while first < words.size {
@@ -66,7 +66,7 @@ pub fn doubtful_runs(words: [Word]) -> List<Run> {
     if words[first].scope is :doubtful(guess) {
       while goes_on(words, last + 1) and words[last + 1].scope == :doubtful(guess) { last += 1 }
 
-      runs.push(Run { first, last, guess })
+      runs.push(Run { words: WordRange { first, last }, guess })
     }
 
     first = last + 1
@@ -81,7 +81,7 @@ fn goes_on(words: [Word], at: Int) -> Bool { words.get(at) is some(word) and wor
 fn excerpt(article: Prose, run: Run) -> Text {
   claim shows(result.bytes, run, article)
 
-  Run { first, last, .. } = run
+  WordRange { first, last } = run.words
   words = article.words
   var from = first, to = last
   while from > first - context_words and goes_on(words, from) { from -= 1 }

@@ -3,44 +3,44 @@ import ./context { Verdict }
 import ./fitting { Decision }
 import ./language { Language }
 import ./markup { Document, Extent, GuessSpan }
-import ./prose { Prose }
-import ./review { Run }
+import ./prose { Prose, WordRange }
 import ./spans
 import ./splice { Replacement }
 import ./tags
 
-// The words from `first` to `last`, inclusive, which are all of `run` or a part with one language.
-pub data Phrase { first: Size, last: Size, language: Language, run: Run }
+// All of an answered run, or a part of it that has one language.
+pub data Phrase { words: WordRange, language: Language, run: WordRange }
 
 // Returns the longest phrases, in the article's order.
 pub fn phrases_of(decisions: [Decision]) -> List<Phrase> {
   var phrases = List<Phrase>()
   for decision in decisions {
-    var first = decision.run.first
+    run = decision.run.words
+    var first = run.first
     for same in decision.languages.chunks_by(language => language) {
-      last = if decision.languages.size == 1 { decision.run.last } else { first + same.size - 1 }
-      phrases.push(Phrase { first, last, language: same[0], run: decision.run })
+      last = if decision.languages.size == 1 { run.last } else { first + same.size - 1 }
+      phrases.push(Phrase { words: WordRange { first, last }, language: same[0], run })
       first = last + 1
     }
   }
 
-  phrases.sort_by_int(phrase => phrase.first)
+  phrases.sort_by_int(phrase => phrase.words.first)
   phrases
 }
 
 pub fn phrase_at(phrases: [Phrase], word: Size) -> Phrase? {
-  phrase = try phrases.get(phrases.partition_point(each => each.last < word))
-  if phrase.first <= word <= phrase.last { phrase } else { none }
+  phrase = try phrases.get(phrases.partition_point(each => each.words.last < word))
+  if phrase.words.first <= word <= phrase.words.last { phrase } else { none }
 }
 
 // What becomes of a guess span.
 type Fate = kept | settled(Language) | split
 
 fn fate_of(span: GuessSpan, phrases: [Phrase], article: Prose) -> Fate {
-  (first, last) = article.words_between(span.start_tag.end, span.end_tag.start) else return :kept
-  phrase = phrase_at(phrases, first) else return :kept
-  if last > phrase.run.last { return :kept }
-  if last > phrase.last { :split } else { :settled(phrase.language) }
+  words = article.words_between(span.start_tag.end, span.end_tag.start) else return :kept
+  phrase = phrase_at(phrases, words.first) else return :kept
+  if words.last > phrase.run.last { return :kept }
+  if words.last > phrase.words.last { :split } else { :settled(phrase.language) }
 }
 
 pub type Style =
@@ -53,8 +53,10 @@ spec fn is_tag_of(span: GuessSpan, change: Replacement) -> Bool {
 }
 
 spec fn is_answered(span: GuessSpan, phrases: [Phrase], article: Prose) -> Bool {
-  article.words_between(span.start_tag.end, span.end_tag.start) is some((first, last))
-    and any phrase in phrases { phrase.first <= first and last <= phrase.run.last }
+  article.words_between(span.start_tag.end, span.end_tag.start) is some(words)
+    and any phrase in phrases {
+      phrase.words.first <= words.first and words.last <= phrase.run.last
+    }
 }
 
 spec fn line_breaks_in(text: [u8]) -> Int { text.count(byte => byte == '\n') }

@@ -31,8 +31,8 @@ test "answers give their words a sure language, and change nothing else" (
   article = prose_of(marked.text)
   for doubt, run in review.doubtful_runs(article.words) {
     var given = List<(Int, Language?)>()
-    languages = reply_to(doubt, replies).languages(run.last - run.first + 1)
-    for at, word in article.words[run.first..run.last + 1] {
+    languages = reply_to(doubt, replies).languages(run.words.size())
+    for at, word in article.words[run.words.first..run.words.last + 1] {
       for _ in letters_of(article.written(word)) {
         given.push((guessed.pop() else panic("each letter is a guess"), languages.get(at)))
       }
@@ -65,7 +65,7 @@ test "an answer leaves every byte before and after its run's spans" (
   settled = settling.settle(marked, answered(marked, replies)).article.text
 
   article = prose_of(marked.text)
-  run = review.doubtful_runs(article.words)[chosen]
+  run = review.doubtful_runs(article.words)[chosen].words
   parts = article.fragments.filter(fragment => run.first <= fragment.word <= run.last)
   before = marked.text[..parts[0].start]
   after = marked.text[parts[parts.size - 1].end..]

@@ -28,8 +28,7 @@ pub fn answered(marked: Marked, replies: [Reply]) -> List<answers.Entry> {
     label: Text = match reply_to(at, replies) {
       :unanswered => "English?"
       :whole(language) => "{language.title}!"
-      reply =>
-        reply.languages(runs[at].last - runs[at].first + 1).map(each => each.code).join(" ") + "!"
+      reply => reply.languages(runs[at].words.size()).map(each => each.code).join(" ") + "!"
     }
 
     list.add("a:{doubt.line}: {label} {doubt.excerpt}\n")
