@@ -1,4 +1,8 @@
 // What each HTML element means for the prose around it. Names are in lowercase.
+//
+// A name may have a namespace's prefix, as in `<m:math>` or `<svg:style>`. That doesn't change what
+// the element holds, so `is_verbatim` and a role's `is_media` look past it. But HTML's parser takes
+// such a name for an unknown one, so for all else it's a block, and never raw text.
 
 // What lies between two words, from the closest tie to the loosest.
 pub type Gap =
@@ -11,30 +15,41 @@ pub fn Gap.or_looser(self, other: Gap) -> Gap {
   if Int(other) > Int(self) { other } else { self }
 }
 
-// A fence is something that a new tag must never enclose.
-pub table Role | splits_words: Bool | gap: Gap | is_fence: Bool {
-  plain        | false              | :space   | false
-  emphasis     | false              | :shift   | false
-  aside        | true               | :shift   | false
-  object       | true               | :pause   | true
-  block        | true               | :passage | true
+// A fence is something that a new tag must never enclose. Media are recordings and figures. One
+// that has no words parts its neighbors as <img> does, whatever the gaps of its own tags and of
+// those inside it.
+pub table Role | splits_words: Bool | gap: Gap | is_fence: Bool | is_media: Bool {
+  plain        | false              | :space   | false          | false
+  emphasis     | false              | :shift   | false          | false
+  aside        | true               | :shift   | false          | false
+  object       | true               | :pause   | true           | false
+  block        | true               | :passage | true           | false
+  inline_media | true               | :pause   | true           | true
+  block_media  | true               | :passage | true           | true
 }
 
+pub fn Role.is_block(self) -> Bool { @gap == :passage }
+
+pub fn role(name: Str) -> Role {
+  local = after_prefix(name) else return unprefixed_role(name)
+  if unprefixed_role(local).is_media { :block_media } else { :block }
+}
+
+fn after_prefix(name: Str) -> Str? { name.cut(':').1 }
+
 // An element that isn't known counts as a block, since a span may not be allowed around it.
-pub table role(name: Str) -> Role {
+table unprefixed_role(name: Str) -> Role {
   "span" or "abbr" or "bdi" or "bdo" or "data" or "time" or "wbr" => :plain
   "font" or "big" or "small" or "ins" or "s" or "strike" => :plain
   "a" or "b" or "cite" or "dfn" or "em" or "i" or "mark" => :emphasis
   "strong" or "u"                            => :emphasis
   "br" or "del" or "q" or "sub" or "sup"     => :aside
   "code" or "kbd" or "samp" or "tt" or "var" => :object
-  "audio" or "img" or "input" or "math" or "svg" => :object
+  "img" or "input"                           => :object
+  "audio" or "math" or "svg"                 => :inline_media
+  "video" or "picture"                       => :block_media
   else                                       => :block
 }
-
-// Whether the element is a recording or a figure. One that has no words parts its neighbors as
-// <img> does, whatever the roles of its own tags and of those inside it.
-pub fn is_media(name: Str) -> Bool { name is "audio" | "video" | "picture" | "svg" | "math" }
 
 // Whether the element sets off a headword, if that's all that it holds.
 pub table sets_off(name: Str) -> Bool {
@@ -51,7 +66,9 @@ pub table holds_raw_text(name: Str) -> Bool {
 }
 
 // Whether the element's contents are left alone, since they aren't prose or can't hold a span.
-pub table is_verbatim(name: Str) -> Bool {
+pub fn is_verbatim(name: Str) -> Bool { is_unprefixed_verbatim(after_prefix(name) else name) }
+
+table is_unprefixed_verbatim(name: Str) -> Bool {
   "code" or "kbd" or "samp" or "tt" or "var" => true
   "datalist" or "math" or "option" or "select" or "svg" => true
   else                                       => holds_raw_text(name)

@@ -54,6 +54,19 @@ test "a formula, a picture or a script is left alone under a namespace's prefix 
   expect untagged("<p>a<o:p>b</o:p>") == "a b"
 }
 
+test "an element with a prefix is a block, and its contents aren't raw text" {
+  expect prose_of("a <x:b>b</x:b> c <x:audio>d</x:audio> e").words.all(word => word.gap == :passage)
+  expect markup.read("<h:script><b></h:script>") fails Malformed { fault: :crossed(_, "b"), .. }
+}
+
+test "a video's end tag can stand for one that's left out inside it, and <audio>'s can't" {
+  for name in names("video picture x:audio") {
+    expect untagged("<{name}><p lang=mi>a</{name}>b") == "b"
+  }
+
+  expect markup.read("<audio><p>a</audio>") fails Malformed { fault: :crossed("audio", "p"), .. }
+}
+
 test "no span holds a block, or an element that HTML doesn't define" {
   for name in names("div p h1 li td pre blockquote table button entry") {
     expect marked("te <{name}>whānau</{name}> iwi")

@@ -27,14 +27,15 @@ pub const review_attribute = "data-review"
 // Text with no markup in it. `parent` tells its innermost element from every other.
 pub data Stretch { start: Size, end: Size, parent: Int, scope: Scope }
 
+// An empty tag, such as <br> or <svg/>, both starts and ends its element.
+pub type TagKind = start | end | empty
+
 // Text that isn't prose has no piece.
 pub type Piece =
   | text(Stretch)
-  | tag(Role)
+  | tag(TagKind, Role)
   | fence
-  | comment      // or any other markup that isn't shown and parts no words
-  | media_start  // just before the start tag of a recording or a figure
-  | media_end    // just after its end tag
+  | comment  // or any other markup that isn't shown and parts no words
 
 pub data Extent { start: Size, end: Size }
 
@@ -191,7 +192,7 @@ fn Reader.read_comment(edit self) {
   // XML's sections can stand in an HTML article's <svg>, and after an XHTML one's </html>.
   has_sections = @innermost().is_xml or @document.is_xhtml
   is_shown = has_sections and Section.at_start_of(@source[@at..]) == :cdata
-  @document.pieces.push(if is_shown { :tag(:object) } else { :comment })
+  @document.pieces.push(if is_shown { :tag(:empty, :object) } else { :comment })
   if not (has_sections and @skip_xml_section()) { @at = scan.comment(@source, @at).end }
 }
 
@@ -256,33 +257,26 @@ fn Reader.read_start_tag(edit self) {
     @document.is_xhtml = true
   }
 
-  is_media = elements.is_media(without_prefix(tag.name))
-  if is_media { @document.pieces.push(:media_start) }
-  @document.pieces.push(:tag(elements.role(tag.name)))
+  is_xml =
+    @innermost().is_xml or tag.name is "svg" | "math" or (tag.name == "html" and @document.is_xhtml)
+  is_empty = html.is_void(tag.name) or (tag.is_self_closing and is_xml)
+  @document.pieces.push(:tag(if is_empty { :empty } else { :start }, elements.role(tag.name)))
 
   // A span around a tooltip would give it a language, and nobody has read its words.
   if ["lang", "xml:lang", "title", "aria-label"].any(name => tag.get(name) is not none) {
     @document.pieces.push(:fence)
   }
 
-  is_xml =
-    @innermost().is_xml or tag.name is "svg" | "math" or (tag.name == "html" and @document.is_xhtml)
   if html.is_void(tag.name) and not tag.is_self_closing { @last_void = (tag.name, @at) }
-  if html.is_void(tag.name) or (tag.is_self_closing and is_xml) {
-    if is_media { @document.pieces.push(:media_end) }
-    return
-  }
+  if is_empty { return }
 
-  is_verbatim = @innermost().is_verbatim or elements.is_verbatim(without_prefix(tag.name))
+  is_verbatim = @innermost().is_verbatim or elements.is_verbatim(tag.name)
   standing = @pages.note_start(tag.name, start, @open)
   scope = @scope_inside(tag, is_own_page: standing == :own)
   if @with_guesses and scope is :doubtful(_) { @note_guess(tag, start) }
   @open.push(Element { name: tag.name, start, scope, is_verbatim, is_xml, standing })
   if elements.holds_raw_text(tag.name) { @skip_raw_text(tag.name) }
 }
-
-// A namespace may be given by a prefix, as in `<m:math>` or `<svg:style>`.
-fn without_prefix(name: Str) -> Str { name.cut(':').1 else name }
 
 fn written_language(tag: html.Tag) -> Str? { tag.get("xml:lang") else tag.get("lang") }
 
@@ -343,7 +337,7 @@ fn Reader.close_from(edit self, depth: Size, end: Size) {
 fn Reader.read_end_tag(edit self) {
   start = @at
   name = @read_tag("</").name
-  @document.pieces.push(:tag(elements.role(name)))
+  @document.pieces.push(:tag(:end, elements.role(name)))
   if html.is_void(name) {
     @pass_void_end_tag(name, start)
     return
@@ -352,7 +346,6 @@ fn Reader.read_end_tag(edit self) {
   depth = nesting.find_blocker(name, start, @open, edit @pages)
   blocker = @open[depth]
   if blocker.name == name {
-    if elements.is_media(without_prefix(name)) { @document.pieces.push(:media_end) }
     if blocker.scope is :doubtful(_) {
       @document.note_end_tag(blocker.start, Extent { start, end: @at })
     }

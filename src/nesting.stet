@@ -40,7 +40,7 @@ pub fn find_implied_end(next: Str, open: [Element], seen: Pages) -> Int? {
 // way. An element that's always empty, such as <br>, is never open, so don't ask about one.
 pub fn find_blocker(name: Str, at: Size, open: [Element], edit seen: Pages) -> Size {
   // Only the end of a block can stand for end tags that were left out inside it.
-  is_block = elements.role(name) == :block
+  is_block = elements.role(name).is_block()
   var has_left_page = false
   for depth, element in reverse open {
     if element.name == name or not is_block or element.needs_end_tag() { return depth }
@@ -58,5 +58,5 @@ pub fn find_blocker(name: Str, at: Size, open: [Element], edit seen: Pages) -> S
 
 // Whether an end tag that matches nothing can be passed over, as in `<p><ul>…</ul></p>`.
 pub fn is_harmless_stray(name: Str, blocker: Element) -> Bool {
-  not blocker.is_xml and elements.has_optional_end(name) and elements.role(blocker.name) == :block
+  not blocker.is_xml and elements.has_optional_end(name) and elements.role(blocker.name).is_block()
 }

@@ -5,7 +5,7 @@ import html
 import unicode
 import ./addresses
 import ./elements { Gap, Role }
-import ./markup { Document, Piece, Scope, Stretch }
+import ./markup { Document, Piece, Scope, Stretch, TagKind }
 import ./xml_syntax
 
 // `start..end` is in the prose's text, and `gap` is what parts the word from the one before.
@@ -185,15 +185,8 @@ pub fn split(source: Str, document: Document) -> Prose {
     match piece {
       :text(stretch) => splitter.add_stretch(source, stretch)
       :fence => splitter.zone += 1
-      :tag(role) => {
-        if role.splits_words { splitter.add_break(' ', :space) }
-        if role.is_fence { splitter.zone += 1 }
-        splitter.loosen(role.gap)
-        splitter.line_breaks = 0
-      }
+      :tag(kind, role) => splitter.add_tag(kind, role)
       :comment => splitter.line_breaks = 0
-      :media_start => splitter.start_media()
-      :media_end => splitter.end_media()
     }
   }
 
@@ -258,14 +251,28 @@ fn Splitter.add_stretch(edit self, source: Str, stretch: Stretch) {
   }
 }
 
-fn Splitter.start_media(edit self) {
-  @add_break(' ', Role.object.gap)
-  @open_media.push(Media { words_before: @prose.words.size, gap: @gap })
+fn Splitter.add_tag(edit self, kind: TagKind, role: Role) {
+  if role.splits_words { @add_break(' ', :space) }
+  if role.is_fence { @zone += 1 }
+  @line_breaks = 0
+  if role.is_media { @loosen_at_media(kind, role) } else { @loosen(role.gap) }
 }
 
-fn Splitter.end_media(edit self) {
-  media = @open_media.pop() else panic("it has had its start tag")
-  if @prose.words.size == media.words_before { @gap = media.gap }
+// Whether a recording or a figure has words isn't known until it ends. If it has none, all that's
+// in it counts as one <img>.
+fn Splitter.loosen_at_media(edit self, kind: TagKind, role: Role) {
+  if kind != :end {
+    @open_media.push(Media {
+      words_before: @prose.words.size,
+      gap: @gap.or_looser(Role.object.gap),
+    })
+  }
+
+  @loosen(role.gap)
+  if kind != :start {
+    media = @open_media.pop() else panic("its end tag is refused unless it has had a start tag")
+    if @prose.words.size == media.words_before { @gap = media.gap }
+  }
 }
 
 fn Splitter.add_to_word(edit self, unit: Unit, at: Size, stretch: Stretch) {
