@@ -173,8 +173,9 @@ fn Reader.read_text(edit self) {
     _ = @open.pop()
   }
 
-  parent = @open[@open.size - 1]
-  @pages.note_text(parent, text)
+  pages.note_text(edit @open[@open.size - 1], text)
+
+  parent = @innermost()
   if not parent.is_verbatim and not @is_outside_xml_root() {
     stretch = Stretch { start: @at, end, parent: parent.start, scope: parent.scope }
     @document.pieces.push(:text(stretch))
@@ -251,7 +252,7 @@ fn Reader.read_start_tag(edit self) {
   }
 
   if nesting.find_implied_end(tag.name, @open, @pages) is some(depth) { @close_from(depth, start) }
-  @pages.note_child(@open[@open.size - 1], tag.name)
+  pages.note_child(edit @open[@open.size - 1], tag.name)
 
   if declares_xhtml(tag) or (tag.name == "html" and @innermost().is_xml) {
     @document.is_xhtml = true
@@ -271,8 +272,8 @@ fn Reader.read_start_tag(edit self) {
   if is_empty { return }
 
   is_verbatim = @innermost().is_verbatim or elements.is_verbatim(tag.name)
-  standing = @pages.note_start(tag.name, start, @open)
-  scope = @scope_inside(tag, is_own_page: standing == :own)
+  standing = @pages.note_start(tag.name, @open)
+  scope = @scope_inside(tag, is_own_page: standing.is_own())
   if @with_guesses and scope is :doubtful(_) { @note_guess(tag, start) }
   @open.push(Element { name: tag.name, start, scope, is_verbatim, is_xml, standing })
   if elements.holds_raw_text(tag.name) { @skip_raw_text(tag.name) }
@@ -350,8 +351,8 @@ fn Reader.read_end_tag(edit self) {
       @document.note_end_tag(blocker.start, Extent { start, end: @at })
     }
 
-    @pages.note_end(blocker, parent: @open[depth - 1])
-    if not blocker.outlasts_end_tag() { @close_from(depth, start) }
+    @pages.note_end(edit @open, depth)
+    if not @open[depth].outlasts_end_tag() { @close_from(depth, start) }
   } else if nesting.is_harmless_stray(name, blocker) {
     @document.pieces.push(:fence)
   } else if @open.any(element => element.name == name) {

@@ -11,18 +11,18 @@ pub data Element {
   scope: Scope = :untagged,
   is_verbatim: Bool = false,
   is_xml: Bool = false,  // whether XML's rules hold inside it, as in XHTML and <svg>
-  standing: Standing = :ordinary,
+  standing: Standing = Standing.ordinary(),
 }
 
 pub fn Element.needs_end_tag(self) -> Bool { @is_xml or not elements.has_optional_end(@name) }
 
 // A browser puts what follows </body> or </html> in the elements that were open before it.
-pub fn Element.outlasts_end_tag(self) -> Bool { @standing == :own and not @is_xml }
+pub fn Element.outlasts_end_tag(self) -> Bool { @standing.is_own() and not @is_xml }
 
 // Returns the depth of the outermost element whose end tag was left out before the start tag
 // `next`. A pasted page ends nothing around it, except for its own head if it has no <html>.
 pub fn find_implied_end(next: Str, open: [Element], seen: Pages) -> Int? {
-  is_pasted = seen.is_pasted(next, open)
+  is_pasted = seen.begins_pasted(next, open)
   var found: Int? = none
   for depth, element in reverse open {
     if element.needs_end_tag() { break }
@@ -30,7 +30,7 @@ pub fn find_implied_end(next: Str, open: [Element], seen: Pages) -> Int? {
       found = depth
     }
 
-    if element.standing == :pasted { break }
+    if element.standing.is_pasted() { break }
   }
 
   found
@@ -47,7 +47,7 @@ pub fn find_blocker(name: Str, at: Size, open: [Element], edit seen: Pages) -> S
 
     // A stray tag such as </p> stays inside a pasted page. But if the innermost such page has no
     // end tags of its own, it ends with the element around it.
-    if element.standing == :pasted and elements.has_optional_end(name) {
+    if element.standing.is_pasted() and elements.has_optional_end(name) {
       if has_left_page or seen.has_end_tag_after(at) { return depth }
       has_left_page = true
     }
