@@ -22,34 +22,46 @@
     for an empty standard input or for Markdown changes no file.
 
 ## Other rules
+
+### Reading an article
 - Articles are HTML, whole or as a fragment, or XHTML. Other XML, such as TEI, is refused if it has
   a declaration.
-- An ARTICLE whose name ends in `.md` or `.markdown`, in any case, is refused with exit 1, before
-  any file is looked at. Samples and the `--out` file may have such names.
-- An article that has no bytes at all is refused with exit 1 if `--out` is a file that has some. With
-  no ARTICLE or with `-`, it's refused whatever `--out` is. Any other empty article is accepted.
-- English or Māori on the page's own `<html>` or `<body>` is only its default: it stays as written,
-  and the words under it are still labeled. A third language there settles all the words inside, as
-  any language does on any other element, even `<article>`.
-- On the page's own `<html>` or `<body>`, these leave its language undecided, whatever their case and
-  the spaces around them: an empty value, `und`, `mul`, and `en`, `eng`, `mi`, `mri` or `mao`
-  followed by an underscore. New spans then say plain `en` or `mi`. Anywhere else, these count as a
-  third language. Samples are read in the same way.
+- A page is XHTML if it has an XML declaration or `<html xmlns>`, and then needs every end tag. Its
+  doctype, comments and scripts end where XML ends them, and `<ā>` in it is a tag. It's refused if
+  it has anything inside an element that should be empty, such as `<br>` or `<source>`.
+- HTML may leave out the end tags that its standard lets it, except within SVG or MathML, and have a
+  stray `</p>` or `</br>`. No language ends at the page's `</body>` or `</html>`.
+- A table ends an open paragraph, even with no doctype. Where a block is written inside inline tags,
+  as in `<p lang="mi"><b><div>`, it keeps the paragraph's language, though a browser would end that.
 - `xml:lang` counts as `lang`, and wins over it. A value on `<body>` wins over one on `<html>`, but
   words outside the `<body>` keep a third language that `<html>` gives them.
-- A doubtful run gets the best guess and a `data-review` attribute, so that a guess never passes for
-  an editor's decision.
-- A shared spelling that its neighbors settle, as in "The word mate means death", isn't listed.
-- Both languages are wrapped, even the page's default. Its spans repeat its code, such as `en-NZ`.
-- A span starts and ends at a word, so punctuation and numbers at a run's edge stay outside it.
-- A run is split into several spans where one would cross a tag, or would hold a block, an empty
-  line, a picture, code, another script, or an element with a language, `title` or `aria-label`.
+- A value that leaves a page undecided may be in any case, and have spaces around it. The code before
+  its underscore may be `en`, `eng`, `mi`, `mri` or `mao`. Away from the page's own `<html>` or
+  `<body>`, such a value counts as a third language. Samples are read in the same way.
+- A page is also pasted if it starts inside any other element, or in a body that words or markup have
+  begun with no `<body>` tag. One that comes after the last page's `</body>` or `</html>` is joined:
+  it ends that page, and takes its place.
+- A stray `</p>`, `</li>` or the like in a pasted page ends nothing around it. But if no `</body>` or
+  `</html>` is still to come, apart from those that end the article, such an end tag closes the outer
+  element, and the pasted page with it.
+
+### Words
 - Attributes, comments, CDATA, code, scripts, styles, `<title>`, menus, text areas, SVG and MathML
   are left alone, even with a prefix, as in `<m:math>`. So are web and e-mail addresses, and words
   in scripts other than Latin.
 - An address is known by `://`, `www.` or `name@host.nz`, so a bare "teara.govt.nz" is three words. It
   ends at a space, a double quote, `<`, `>` or a mark that isn't ASCII, such as a dash. Like a
   number, it may lie inside a span.
+- A word goes on through inline tags, as in `<b>whaka</b>papa`, but ends at `<del>`, `<q>`, `<sub>`,
+  `<sup>` or a hyphen. A possessive such as "iwi's" takes its stem's language. An unknown reference
+  isn't a word, if its name is one that XML allows, as in `&Māori;` or `&a:b;`, or has only ASCII
+  letters, digits, `_`, `-` and `.`. That holds in HTML too.
+- Words are compared without case. A macron may be part of its letter, a combining mark or a
+  reference, but "māte" is neither "mate" nor "mäte".
+
+### Labels and spans
+- Nothing is learned from a doubtful run in a sample, or from an untagged word with a macron in an
+  English sample.
 - A button, a label, ruby and any element that HTML doesn't define count as blocks. Words don't sway
   each other across a block or an empty line, and sway each other less across punctuation, bold,
   italics and links. A line ends at LF or CR LF, and isn't empty if it holds a tag, a comment, CDATA
@@ -58,49 +70,40 @@
   does, whatever it holds, and even with a prefix. A recording's fallback words are tagged. If it has
   any, even ones that already have a language, `<video>`, `<picture>`, `<source>` and `<track>` count
   as blocks.
-- A word goes on through inline tags, as in `<b>whaka</b>papa`, but ends at `<del>`, `<q>`, `<sub>`,
-  `<sup>` or a hyphen. A possessive such as "iwi's" takes its stem's language. An unknown reference
-  isn't a word, if its name is one that XML allows, as in `&Māori;` or `&a:b;`, or has only ASCII
-  letters, digits, `_`, `-` and `.`. That holds in HTML too.
-- Words are compared without case. A macron may be part of its letter, a combining mark or a
-  reference, but "māte" is neither "mate" nor "mäte".
-- A word is doubtful if the odds for its label are under about twelve to one, if it has a letter that
-  no sample has, or if both languages have it and its neighbors don't support the label. An exact
-  tie is guessed to be English.
-- Nothing is learned from a doubtful run in a sample, or from an untagged word with a macron in an
-  English sample.
-- HTML may leave out the end tags that its standard lets it, except within SVG or MathML, and have a
-  stray `</p>` or `</br>`. No language ends at the page's `</body>` or `</html>`.
-- A page is pasted if its `<html>` or `<body>` starts inside another element, or in another page's
-  body before that page's `</body>` or `</html>`. Words or markup begin a body that has no `<body>`
-  tag. A page that comes after those end tags is joined: it ends the last one, and takes its place.
-- No start tag in a pasted page ends an element around it, and nor does a stray `</p>`, `</li>` or the
-  like. But if no `</body>` or `</html>` is still to come, apart from those that end the article, such
-  an end tag closes the outer element, and the pasted page with it.
-- A table ends an open paragraph, even with no doctype. Where a block is written inside inline tags,
-  as in `<p lang="mi"><b><div>`, it keeps the paragraph's language, though a browser would end that.
-- A page is XHTML if it has an XML declaration or `<html xmlns>`, and then needs every end tag. Its
-  doctype, comments and scripts end where XML ends them, and `<ā>` in it is a tag. It's refused if
-  it has anything inside an element that should be empty, such as `<br>` or `<source>`.
-- The list of doubts replaces the `--review` file, even when the list or the article is empty. That
-  file can't have answers, or be the output, the article or an exact copy of the article. If it's a
-  new file that turns out to be the output too, the run fails and leaves the list there.
+- A word is doubtful only if the odds for its label are under about twelve to one, if it has a letter
+  that no sample has, or if both languages have it and its neighbors don't support the label. An
+  exact tie is guessed to be English.
+- Both languages are wrapped, even the page's default. Its spans repeat its code, such as `en-NZ`. On
+  an undecided page, they say plain `en` or `mi`.
+- A span starts and ends at a word, so punctuation and numbers at a run's edge stay outside it.
+- A run is split into several spans where one would cross a tag, or would hold a block, an empty
+  line, a picture, code, another script, or an element with a language, `title` or `aria-label`.
+
+### Headwords
+- A word is whole in an element that has all of its letters. So `<b>hope</b>2` and `<b>‘hope’2</b>`
+  set off "hope", and `<b>hope</b>'s` doesn't. Nor is "hope's" the headword "hope".
+- What isn't a word elsewhere, such as code, an address or another script, isn't one beside a
+  headword or in `--headword`. There, `<` and `&` are only punctuation.
+- If a headword has several words and some have a language tag, the others are still Māori.
+
+### Answers
 - In an answers file, a line that keeps its `?` is unanswered, whatever stands before the `?`. Every
   line needs an excerpt with brackets, and a wrong line is refused even if it names another article.
   A byte order mark may begin any line, as in lists that were joined.
 - A name with control characters also counts in the form that the list gives it.
 - Languages go to words as the command counts them: "take-away" is two, and a number is none.
 - An answered span whose words all get one language keeps its place, even around punctuation.
-- A `--review` file counts as answered even if the language before a `!` is misspelled, or the file
-  isn't UTF-8. One that can't be read is refused. So is printing the article to the answers file.
 - A rewritten tag keeps its line breaks, just before its `>`. A span that's split stays as a plain
   `<span>` around the new ones if either of its tags has one. Every split span stays so if taking one
   out would join the text around it, or end a paragraph.
 - If answers would join words, as in `<i lang="mi">iwi</i>s`, so that a second run would change the
   article, none is applied, and each is reported as unused.
-- A word is whole in an element that has all of its letters. So `<b>hope</b>2` and `<b>‘hope’2</b>`
-  set off "hope", and `<b>hope</b>'s` doesn't. Nor is "hope's" the headword "hope".
-- What isn't a word elsewhere, such as code, an address or another script, isn't one beside a
-  headword or in `--headword`. There, `<` and `&` are only punctuation.
-- `--headword` never changes a tag from an earlier run, and a guess stays listed until it's answered.
-- If a headword has several words and some have a language tag, the others are still Māori.
+
+### Files
+- An `ARTICLE` with a Markdown name is refused before any file is looked at.
+- An article is empty only if it has no bytes at all.
+- The list of doubts replaces the `--review` file, even when the list or the article is empty. That
+  file can't be an exact copy of the article. If it's a new file that turns out to be the output too,
+  the run fails and leaves the list there.
+- A `--review` file counts as answered even if the language before a `!` is misspelled, or the file
+  isn't UTF-8. One that can't be read is refused. So is printing the article to the answers file.
