@@ -16,8 +16,8 @@
 7. Every doubtful run is listed for a speaker, until someone settles it.
 8. A page whose language is undecided gets the same spans and doubts as that page with no language
    on its `<html>` or `<body>`.
-9. A run that fails never leaves my article half written. No run changes a sample or the answers
-   file, and a new list never replaces a speaker's answers.
+9. A run that fails never leaves my article half written. No run overwrites a sample or changes the
+   answers file, and a new list never replaces a speaker's answers.
 10. An empty article never wipes an `--out` file, however it arrives. A run that's refused for that,
     for an empty standard input or for Markdown changes no file.
 
@@ -70,9 +70,9 @@
   does, whatever it holds, and even with a prefix. A recording's fallback words are tagged. If it has
   any, even ones that already have a language, `<video>`, `<picture>`, `<source>` and `<track>` count
   as blocks.
-- A word is doubtful only if the odds for its label are under about twelve to one, if it has a letter
-  that no sample has, or if both languages have it and its neighbors don't support the label. An
-  exact tie is guessed to be English.
+- A word is doubtful if the odds for its label are under about twelve to one, if it has a letter that
+  no sample has, or if both languages have it and its neighbors don't support the label. Otherwise it
+  isn't listed, even if its spelling is shared. An exact tie is guessed to be English.
 - Both languages are wrapped, even the page's default. Its spans repeat its code, such as `en-NZ`. On
   an undecided page, they say plain `en` or `mi`.
 - A span starts and ends at a word, so punctuation and numbers at a run's edge stay outside it.

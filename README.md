@@ -122,9 +122,9 @@ their line and column. Markdown would get spans in its links and code, so an `AR
 its name ends in `.md` or `.markdown`, in any case. An empty article is refused if it would wipe the
 `--out` file, and an empty standard input is refused with any `--out`.
 
-**Your other files are kept safe.** The command refuses with exit 2 if `--out` or `--review` is a
-sample or the answers file. It also refuses if the `--review` file is the article or the output, or
-has any answer in it.
+**Some files are protected.** The command refuses with exit 2 if `--out` or `--review` is a sample or
+the answers file. It also refuses if the `--review` file is the article or the output, or has any
+answer in it.
 
 NOTES.md has the rules that must always hold, and the details that this page leaves out.
 
