@@ -80,6 +80,12 @@ pub fn find(
     if is_spelled(headwords, place, article) { found.has(place) }
   }
 
+  prove every element in document.set_off {
+    if words_in(element, lettered) is some(place) and is_spelled(headwords, place, article) {
+      found.has(place)
+    }
+  }
+
   found
 }
 
